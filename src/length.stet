@@ -1,0 +1,62 @@
+// Lengths as people write and read them, with up to three decimal places.
+import ./geometry { Square, max_coordinate, max_square }
+
+type Whole = Int where it >= 0
+type Thousandths = Int where 0 <= it < 1000
+
+pub type Length { whole: Whole, thousandths: Thousandths }
+
+pub Length is Shown, FromText {
+  misfit = "must be a distance such as 25 or 2.5, with at most three decimal places"
+
+  fn text(self) -> Text {
+    places = @thousandths.zero_pad(3)
+    if @thousandths == 0 { "{@whole}" } else { "{@whole}.{places}".without_trailing_zeros() }
+  }
+
+  fn read(text: Str) -> Length? {
+    (digits, decimals) = text.cut('.')
+    places = decimals else "0"
+    if not (1 <= places.size <= 3) { return none }
+    Length {
+      whole: try digits.parse_digits(10),
+      thousandths: try places.pad_end(3, '0').parse_digits(10),
+    }
+  }
+}
+
+// Whether the root of `square` is at most this length.
+pub spec fn Length.covers(self, square: Int) -> Bool {
+  scaled = @whole * 1000 + @thousandths
+  square * 1_000_000 <= scaled * scaled
+}
+
+// The largest squared gap that's within this length.
+pub fn Length.limit(self) -> Square {
+  claim every square: Square { (square <= result) == @covers(square) }
+
+  whole = i128(@whole)
+  from_places = (2000 * whole + @thousandths) * @thousandths / 1_000_000
+  min(whole * whole + from_places, max_square)
+}
+
+// The root of `square`, rounded up, so that a printed distance is always enough for --within.
+pub fn Length.root_of(square: Square) -> Length {
+  claim result.covers(square)
+
+  whole = least(3 * max_coordinate, n => Length { whole: n, thousandths: 999 }.limit() >= square)
+  Length { whole, thousandths: least(999, n => Length { whole, thousandths: n }.limit() >= square) }
+}
+
+// Finds where `is_enough` turns true in `0..=most`, by bisection.
+fn least(most: Whole, is_enough: fn(Int) -> Bool) -> Int {
+  var low = 0, high: Int = most
+  while low < high {
+    invariant 0 <= low <= high <= most and (high == most or is_enough(high))
+
+    middle = low + (high - low) / 2
+    if is_enough(middle) { high = middle } else { low = middle + 1 }
+  }
+
+  high
+}
