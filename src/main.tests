@@ -16,14 +16,29 @@ fn refused(exit_code: u8, message: Str) -> CommandResult {
   CommandResult { exit_code, stderr: "routes: {message}\n" }
 }
 
-test "compare prints the distance, and says whether it's within the chosen one" with scenarios {
+test "compare prints the distance and the pairing" with scenarios {
+  expected = printed("""
+    tue: 1.415 (squared 2) from mon
+
+    mon       tue        gap
+    1 (0,0)   1 (0,1)    1
+    2 (10,0)  2 (9,1)    1.415
+    2 (10,0)  3 (11,1)   1.415
+    3 (20,0)  4 (20,-1)  1
+    4 (30,0)  5 (30,0)   0
+    """)
   with_tool(() => {
-    measured = "tue: 1.415 (squared 2) from mon"
-    expect run_command("compare week mon tue") == printed(measured)
-    expect run_command("compare - mon tue", input: week) == printed(measured)
-    expect run_command("compare week mon tue --within 1.415")
-      == printed("{measured}\nThe same trip within 1.415.")
-    expect run_command("compare week mon tue -w 1.414").stdout.contains("Not the same trip")
+    expect run_command("compare week mon tue") == expected
+    expect run_command("compare - mon tue", input: week) == expected
+  })
+}
+
+test "compare says whether the distance is within the chosen one" with scenarios {
+  with_tool(() => {
+    expect run_command("compare week mon tue --within 1.415").stdout.lines()[1]
+      == "The same trip within 1.415."
+    expect run_command("compare week mon tue -w 1.414").stdout.lines()[1]
+      == "Not the same trip within 1.414."
   })
 }
 

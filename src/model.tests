@@ -22,3 +22,14 @@ pub fn leash(a: [Point], b: [Point]) -> Int {
   if a.size > 1 and b.size > 1 { rests.push(leash(a[1..], b[1..])) }
   max(gap(a[0], b[0]), rests.min() else 0)
 }
+
+// The fewest pairs wider than `tolerance` in any pairing that fits `limit`.
+pub fn fewest_wide_pairs(a: [Point], b: [Point], limit: Int, tolerance: Int) -> Int? {
+  if gap(a[0], b[0]) > limit { return none }
+  here = if gap(a[0], b[0]) > tolerance { 1 } else { 0 }
+  if a.size == 1 and b.size == 1 { return here }
+  rests = [(1, 0), (0, 1), (1, 1)]
+    .filter(((i, j)) => i < a.size and j < b.size)
+    .filter_map(((i, j)) => fewest_wide_pairs(a[i..], b[j..], limit, tolerance))
+  here + try rests.min()
+}

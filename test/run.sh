@@ -4,7 +4,13 @@ set -eu
 
 printf 'a: 0,0 10,0\r\nb: 3,4 10,0\r\n' > routes
 "$PROGRAM" compare routes a b > out
-echo 'b: 5 (squared 25) from a' | diff - out
+diff - out <<END
+b: 5 (squared 25) from a
+
+a         b         gap
+1 (0,0)   1 (3,4)   5
+2 (10,0)  2 (10,0)  0
+END
 
 code=0
 "$PROGRAM" compare missing a b 2> err || code=$?

@@ -1,0 +1,23 @@
+import ./model { Sketch, drawn, points }
+
+test "a long leash doesn't let the walkers drift apart where they needn't" {
+  planned = points([(0, 0), (10, 0), (20, 0), (30, 0)])
+  driven = points([(0, 0), (10, 0), (20, 0), (20, 90), (21, 0), (30, 0)])
+  pairs = tidiest(planned, driven, 8100, 4).pairs
+  expect pairs.map(pair => (Int(pair.first), Int(pair.second)))
+    == [(0, 0), (1, 1), (2, 2), (2, 3), (2, 4), (3, 5)]
+}
+
+test "a pairing fits the shortest leash, with as few wide pairs as the model's" (
+  first: Sketch,
+  second: Sketch,
+  tolerance: u8,
+) {
+  (a, b) = (drawn(first), drawn(second))
+  leash = model.leash(a, b)
+  pairing = tidiest(a, b, leash, tolerance % 32)
+  gaps = pairing.pairs.map(pair => model.gap(a[pair.first], b[pair.second]))
+  expect gaps.max() == leash
+  expect gaps.count(gap => gap > tolerance % 32) == pairing.cost.wide_pairs
+  expect model.fewest_wide_pairs(a, b, leash, tolerance % 32) == pairing.cost.wide_pairs
+}
