@@ -97,3 +97,16 @@ proof fn stays_too_long(a: [Point], b: [Point], i: Int, from: Int, to: Int, limi
 
   if from < to { stays_too_long(a, b, i, from + 1, to, limit) }
 }
+
+// It doesn't matter which list comes first.
+pub proof fn is_symmetric(a: [Point], b: [Point], i: Int, j: Int) {
+  require 0 <= i <= a.size and 0 <= j <= b.size
+  decreases i + j
+  claim leash(a, b, i, j) == leash(b, a, j, i)
+
+  if i > 0 and j > 0 {
+    is_symmetric(a, b, i - 1, j - 1)
+    is_symmetric(a, b, i - 1, j)
+    is_symmetric(a, b, i, j - 1)
+  }
+}

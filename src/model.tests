@@ -1,5 +1,7 @@
 // A slow and obvious version of the spec, which calls none of the program's functions.
 import ./geometry { Point }
+import ./matching { Rules }
+import ./route { Route }
 
 // On a grid this small, generated routes often tie, touch and repeat points.
 pub type Near = Int where -3 <= it <= 3
@@ -32,4 +34,35 @@ pub fn fewest_wide_pairs(a: [Point], b: [Point], limit: Int, tolerance: Int) -> 
     .filter(((i, j)) => i < a.size and j < b.size)
     .filter_map(((i, j)) => fewest_wide_pairs(a[i..], b[j..], limit, tolerance))
   here + try rests.min()
+}
+
+// Generated points seldom close a loop by themselves.
+pub data Trip { stops: Stops, is_closed: Bool }
+
+type Stops = List<(Near, Near)> where 1 <= it.size <= 4
+
+pub fn Trip.route(self, name: Str = "trip") -> Route {
+  var all = drawn(@stops)
+  if @is_closed { all.push(all[0]) }
+  Route(name, all)
+}
+
+// Every order in which the rules let a route be driven.
+pub fn drives(route: Route, rules: Rules) -> List<List<Point>> {
+  var all: List<List<Point>> = [route.points]
+  if rules.may_move_start and route.points.first() == route.points.last() {
+    for _ in 2..route.points.size {
+      previous = all[all.size - 1]
+      all.push(previous[1..] + [previous[1]])
+    }
+  }
+
+  if rules.may_reverse { all + all.map(drive => drive.reversed()) } else { all }
+}
+
+// Unlike the program, this moves the starts of both routes.
+pub fn distance(first: Route, second: Route, rules: Rules) -> Int {
+  firsts = drives(first, Rules { ..rules, may_reverse: false })
+  leashes = firsts.flat_map(a => drives(second, rules).map(b => leash(a, b)))
+  leashes.min() else panic("a route can always be driven as it's written")
 }

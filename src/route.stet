@@ -1,4 +1,4 @@
-// A recorded route.
+// A recorded route, and the ways in which it can be walked.
 import ./geometry { Point }
 
 pub type Points = List<Point> where it.size > 0
@@ -6,3 +6,67 @@ pub type Points = List<Point> where it.size > 0
 pub type Route { pub readonly name: Text, pub readonly points: Points }
 
 pub fn Route.new(name: Str, take points: Points) -> Route { Route { name, points } }
+
+// A loop's last point is its first point again.
+pub fn Route.is_loop(self) -> Bool { @points.size > 1 and @points[0] == @points[@points.size - 1] }
+
+// A loop can be walked from any of its points, and any other route only from its end.
+pub fn Route.start_count(self) -> Size {
+  if @is_loop() { @points.size - 1 } else { 1 }
+}
+
+// `start` counts the points that are skipped, in the direction of the walk.
+pub data Way { is_reversed: Bool = false, start: Size = 0 }
+
+// The points in the order that they're visited. A loop goes once round, back to where it began.
+pub spec fn Route.walked(self, way: Way) -> [Point] {
+  require way.start < @start_count()
+  claim result.size == @points.size
+
+  points = if way.is_reversed { @points.reversed() } else { @points }
+  points[way.start..] + points[1..way.start + 1]
+}
+
+// Which of the route's points is visited at a step of the walk.
+pub fn Route.index_at(self, way: Way, step: Size) -> Size {
+  require way.start < @start_count() and step < @points.size
+  claim result < @points.size and @points[result] == @walked(way)[step]
+
+  last = @points.size - 1
+  ahead = way.start + step
+  position = if ahead > last { ahead - last } else { ahead }
+  index = if way.is_reversed { last - position } else { position }
+  if index == last and @is_loop() { 0 } else { index }
+}
+
+pub fn Route.point_at(self, way: Way, step: Size) -> Point { @points[@index_at(way, step)] }
+
+pub fn Route.walk(self, way: Way) -> List<Point> {
+  require way.start < @start_count()
+  claim result == @walked(way)
+
+  List.filled_by(@points.size, step => @point_at(way, step))
+}
+
+// A list that has the walks from the first `starts` starts, each one point further along.
+pub fn Route.track(self, is_reversed: Bool, starts: Size) -> List<Point> {
+  require 0 < starts <= @start_count()
+  claim result.size == @points.size + starts - 1
+  claim every start in 0..starts {
+    result[start..start + @points.size] == @walked(Way { is_reversed, start })
+  }
+
+  points = @walk(Way { is_reversed })
+  points + points[1..starts]
+}
+
+// However a route is walked, every one of its points is visited.
+pub proof fn visits_every_point(route: Route, way: Way, index: Size) {
+  require way.start < route.start_count() and index < route.points.size
+  claim route.walked(way).has(route.points[index])
+
+  last = route.points.size - 1
+  position = if way.is_reversed { last - index } else { index }
+  step = if position >= way.start { position - way.start } else { position + last - way.start }
+  prove route.walked(way)[step] == route.points[index]
+}

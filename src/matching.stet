@@ -1,0 +1,159 @@
+// The distance between two routes, when either may have been driven backward or, if it's a loop,
+// from another start.
+import ./frechet
+import ./geometry { Square, max_square }
+import ./route { Route, Way }
+import ./starts
+
+pub data Rules { may_reverse: Bool = true, may_move_start: Bool = true }
+
+pub fn Rules.start_count(self, route: Route) -> Size {
+  if @may_move_start { route.start_count() } else { 1 }
+}
+
+// How each of two routes is walked.
+pub data Alignment { first: Way, second: Way }
+
+// Only the second route is ever reversed, and only one start is moved: the second's, if it can be.
+// Two loops need no more, since a pairing of them passes the first one's start somewhere.
+pub fn Rules.alignment(self, second: Route, is_reversed: Bool, start: Size) -> Alignment {
+  if @start_count(second) > 1 {
+    Alignment { first: Way {}, second: Way { is_reversed, start } }
+  } else {
+    Alignment { first: Way { start }, second: Way { is_reversed } }
+  }
+}
+
+// How many starts `alignment` can be given.
+pub fn Rules.starts_to_try(self, first: Route, second: Route) -> Size {
+  @start_count(if @start_count(second) > 1 { second } else { first })
+}
+
+pub spec fn Alignment.suits(self, first: Route, second: Route) -> Bool {
+  @first.start < first.start_count() and @second.start < second.start_count()
+}
+
+pub spec fn Alignment.distance(self, first: Route, second: Route) -> Int {
+  require @suits(first, second)
+
+  frechet.distance(first.walked(@first), second.walked(@second))
+}
+
+spec fn from_start(
+  first: Route,
+  second: Route,
+  rules: Rules,
+  is_reversed: Bool,
+  start: Size,
+) -> Int {
+  opaque
+
+  require start < rules.starts_to_try(first, second)
+  claim 0 <= result <= max_square
+
+  rules.alignment(second, is_reversed, start).distance(first, second)
+}
+
+// The least distance in one direction, over the first `count` starts.
+spec fn least(first: Route, second: Route, rules: Rules, is_reversed: Bool, count: Size) -> Int {
+  require 0 < count <= rules.starts_to_try(first, second)
+  claim 0 <= result <= max_square
+  claim every start in 0..count {
+    result <= from_start(first, second, rules, is_reversed, start)
+  }
+
+  claim any start in 0..count {
+    result == from_start(first, second, rules, is_reversed, start)
+  }
+
+  last = from_start(first, second, rules, is_reversed, count - 1)
+  if count == 1 {
+    last
+  } else {
+    min(last, least(first, second, rules, is_reversed, count - 1))
+  }
+}
+
+// The square of the distance between two routes, in the best alignment that the rules allow.
+pub spec fn distance(first: Route, second: Route, rules: Rules) -> Int {
+  claim 0 <= result <= max_square
+
+  count = rules.starts_to_try(first, second)
+  forward = least(first, second, rules, false, count)
+  if rules.may_reverse { min(forward, least(first, second, rules, true, count)) } else { forward }
+}
+
+pub data Match { square: Square, alignment: Alignment }
+
+pub spec fn Match.is_reached(self, first: Route, second: Route) -> Bool {
+  @alignment.suits(first, second) and @alignment.distance(first, second) == @square
+}
+
+// Returns the distance and an alignment that has it, or none if the distance is over `limit`.
+pub fn within(first: Route, second: Route, rules: Rules, limit: Square) -> Match? {
+  claim (result is none) == (distance(first, second, rules) > limit)
+  claim if result is some(found) {
+    found.square == distance(first, second, rules) and found.is_reached(first, second)
+  }
+
+  forward = in_direction(first, second, rules, false, limit)
+  if not rules.may_reverse { return forward }
+  in_direction(first, second, rules, true, forward?.square else limit) else forward
+}
+
+fn in_direction(
+  first: Route,
+  second: Route,
+  rules: Rules,
+  is_reversed: Bool,
+  limit: Square,
+) -> Match? {
+  spec square = least(first, second, rules, is_reversed, rules.starts_to_try(first, second))
+  claim (result is none) == (square > limit)
+  claim if result is some(found) { found.square == square and found.is_reached(first, second) }
+
+  count = rules.starts_to_try(first, second)
+  (guide, track, size) = if rules.start_count(second) > 1 {
+    (first.walk(Way {}), second.track(is_reversed, count), second.points.size)
+  } else {
+    (second.walk(Way { is_reversed }), first.track(false, count), first.points.size)
+  }
+
+  prove every start in 0..count {
+    starts.distance_from(guide, track, size, start)
+      == from_start(first, second, rules, is_reversed, start)
+  } by {
+    frechet.is_symmetric(guide, track[start..start + size], guide.size, size)
+  }
+
+  found = try starts.best(guide, track, size, limit)
+  alignment = rules.alignment(second, is_reversed, found.index)
+  prove found.index < count
+  prove found.square == alignment.distance(first, second)
+  prove found.square == from_start(first, second, rules, is_reversed, found.index)
+  prove square <= found.square
+  prove every start in 0..count {
+    found.square <= from_start(first, second, rules, is_reversed, start)
+  }
+
+  Match { square: found.square, alignment }
+}
+
+// Like `within`, however far apart the routes are.
+pub fn measure(first: Route, second: Route, rules: Rules) -> Match {
+  claim result.square == distance(first, second, rules) and result.is_reached(first, second)
+
+  with_growing_limit(limit => within(first, second, rules, limit))
+    else panic("no two routes are farther apart than the plane is wide")
+}
+
+// A search is much quicker under a tight limit, so this doubles the leash until one succeeds.
+pub inline fn with_growing_limit<T>(search: fn(Square) -> T?) -> T? {
+  var limit: Square = 0
+  while limit < max_square {
+    if search(limit) is some(found) { return found }
+    limit = min(4 * limit + 3, max_square)
+  }
+
+  search(max_square)
+}
