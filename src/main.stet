@@ -3,13 +3,18 @@ import cli
 import io
 import system
 import ./length { Length }
+import ./matching { Rules }
 import ./report
 import ./route { Route }
 import ./route_file { InvalidLine, RouteFile }
 
 // Finds which recorded routes are the same trip, by their discrete Fréchet distance.
 // FILE has a route on each line, as in "monday: 0,0 10,0 10,5". Write - for standard input.
-data Options { command: Command }
+data Options {
+  same_direction: Bool,  // don't match a trip with its reverse
+  same_start: Bool,      // don't match a loop from another starting point
+  command: Command,
+}
 
 type Command =
   | compare(file: cli.FileOrDash, first: Text, second: Text, Compare)  // measure two named routes
@@ -34,10 +39,11 @@ fn named(routes: [Route], name: Str) -> read Route {
 }
 
 fn run(options: Options) -> Text {
+  rules = Rules { may_reverse: not options.same_direction, may_move_start: not options.same_start }
   match options.command {
     :compare(file, first, second, compare) => {
       routes = read_routes(file)
-      report.comparison(named(routes, first), named(routes, second), compare.within)
+      report.on_two(named(routes, first), named(routes, second), rules, compare.within)
     }
   }
 }

@@ -42,6 +42,38 @@ test "compare says whether the distance is within the chosen one" with scenarios
   })
 }
 
+const loops = """
+  block: 0,0 10,0 10,10 0,10 0,0
+  back: 10,10 10,0 0,0 0,10 10,10
+  open: 10,0 10,10 0,10 0,0 9,0
+  """
+
+test "a reversed loop's points keep the numbers that they have in the file" with scenarios {
+  with_tool(() => {
+    expect run_command("compare - block back", input: loops) == printed("""
+      back: 0 (squared 0) from block, reversed, starting at its point 3
+
+      block      back       gap
+      1 (0,0)    3 (0,0)    0
+      2 (10,0)   2 (10,0)   0
+      3 (10,10)  1 (10,10)  0
+      4 (0,10)   4 (0,10)   0
+      1 (0,0)    3 (0,0)    0
+      """)
+    expect run_command("compare - block open", input: loops).stdout.lines()[0]
+      == "open: 1 (squared 1) from block, starting at point 2 of block"
+  })
+}
+
+test "the direction and the start can each be held fixed" with scenarios {
+  with_tool(() => {
+    expect run_command("compare - block back --same-direction", input: loops).stdout.lines()[0]
+      == "back: 10 (squared 100) from block, starting at its point 3"
+    expect run_command("compare - block back --same-start", input: loops).stdout.lines()[0]
+      == "back: 14.143 (squared 200) from block"
+  })
+}
+
 test "each mistake has its message and exit code" with scenarios {
   with_tool(() => {
     expect run_command("compare - a b", input: "a: 0,0\nb: 1,1 2\n")
