@@ -17,13 +17,20 @@ data Options {
 }
 
 type Command =
+  | group(file: cli.FileOrDash, Group)  // sort the routes into groups
   | compare(file: cli.FileOrDash, first: Text, second: Text, Compare)  // measure two named routes
+
+data Group {
+  within: Length,  // how far a route may be from its group's representative
+  pairs: Bool,     // print each route's pairing with its representative
+}
 
 data Compare {
   within: Length?,  // also say whether they're the same trip
 }
 
 Options is cli.Cli { command as "COMMAND" }
+Group is cli.Cli { within as "-w --within DISTANCE", pairs as "-p --pairs" }
 Compare is cli.Cli { within as "-w --within DISTANCE" }
 
 type UnknownRoute { name: Text }
@@ -41,6 +48,10 @@ fn named(routes: [Route], name: Str) -> read Route {
 fn run(options: Options) -> Text {
   rules = Rules { may_reverse: not options.same_direction, may_move_start: not options.same_start }
   match options.command {
+    :group(file, group) => {
+      settings = report.Settings { rules, within: group.within, shows_pairs: group.pairs }
+      report.on_groups(read_routes(file), settings)
+    }
     :compare(file, first, second, compare) => {
       routes = read_routes(file)
       report.on_two(named(routes, first), named(routes, second), rules, compare.within)

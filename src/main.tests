@@ -74,6 +74,36 @@ test "the direction and the start can each be held fixed" with scenarios {
   })
 }
 
+test "group lists each representative's routes" with scenarios {
+  with_tool(() => {
+    expect run_command("group - --within 2", input: "{week}\n{loops}") == printed("""
+      5 routes within 2: 2 groups
+
+      Group 1: 2 routes around mon
+        tue: 1.415 (squared 2) from mon
+
+      Group 2: 3 routes around block
+        back: 0 (squared 0) from block, reversed, starting at its point 3
+        open: 1 (squared 1) from block, starting at point 2 of block
+      """)
+    expect run_command("group - -w 2", input: "") == printed("0 routes within 2: 0 groups")
+  })
+}
+
+test "group prints the pairings if it's asked to" with scenarios {
+  with_tool(() => {
+    expect run_command("group - -w 1 --pairs", input: "a: 0,0 9,0\nb: 9,1 0,0") == printed("""
+      2 routes within 1: 1 group
+
+      Group 1: 2 routes around a
+        b: 1 (squared 1) from a, reversed
+          a        b        gap
+          1 (0,0)  2 (0,0)  0
+          2 (9,0)  1 (9,1)  1
+      """)
+  })
+}
+
 test "each mistake has its message and exit code" with scenarios {
   with_tool(() => {
     expect run_command("compare - a b", input: "a: 0,0\nb: 1,1 2\n")
@@ -81,6 +111,7 @@ test "each mistake has its message and exit code" with scenarios {
     expect run_command("compare week mon sun") == refused(2, "no route is named \"sun\"")
     expect run_command("compare lost a b") == refused(2, "\"lost\": no such file or folder")
     expect run_command("compare week mon tue --within=-1").exit_code == 2
+    expect run_command("group week").exit_code == 2
     expect run_command("--help").stdout.contains("usage")
   })
 }

@@ -2,8 +2,9 @@
 import unicode
 import ./comparison { Comparison }
 import ./geometry { squared_gap }
+import ./grouping
 import ./length { Length }
-import ./matching { Rules }
+import ./matching { Match, Rules }
 import ./route { Route, Way }
 
 pub fn on_two(first: Route, second: Route, rules: Rules, within: Length?) -> Text {
@@ -17,6 +18,37 @@ pub fn on_two(first: Route, second: Route, rules: Rules, within: Length?) -> Tex
 
   "{text}\n{pair_table(first, second, compared)}"
 }
+
+pub data Settings { rules: Rules, within: Length, shows_pairs: Bool }
+
+pub fn on_groups(routes: [Route], settings: Settings) -> Text {
+  roles = grouping.group(routes, settings.rules, settings.within.limit())
+  var body = "", group_count = 0
+  for index, route in routes {
+    if roles[index] is :member(_) { continue }
+    members = grouping.members(roles, index)
+    group_count += 1
+    body += "\nGroup {group_count}: {(members.size + 1).with_noun("route", "routes")} around {route.name}\n"
+    for member in members {
+      body += entry(route, routes[member.index], member.found, settings)
+    }
+  }
+
+  routes_read = routes.size.with_noun("route", "routes")
+  "{routes_read} within {settings.within}: {group_count.with_noun("group", "groups")}\n{body}"
+}
+
+// What's said of one route, beside its representative.
+fn entry(first: Route, second: Route, found: Match, settings: Settings) -> Text {
+  proved require found.is_reached(first, second)
+
+  compared = comparison.compare(first, second, settings.rules, found, settings.within.limit())
+  var text = "  {summary(first, second, compared)}\n"
+  if settings.shows_pairs { text += indented(pair_table(first, second, compared)) }
+  text
+}
+
+fn indented(text: Str) -> Text { text.lines().map(line => "    {line}\n").join("") }
 
 fn summary(first: Route, second: Route, compared: Comparison) -> Text {
   square = compared.square
