@@ -110,3 +110,37 @@ pub proof fn is_symmetric(a: [Point], b: [Point], i: Int, j: Int) {
     is_symmetric(a, b, i, j - 1)
   }
 }
+
+// The first points are always paired, and so are the last.
+pub proof fn covers_the_ends(a: [Point], b: [Point]) {
+  require a.size > 0 and b.size > 0
+  claim squared_gap(a[0], b[0]) <= distance(a, b)
+  claim squared_gap(a[a.size - 1], b[b.size - 1]) <= distance(a, b)
+
+  covers_the_start(a, b, a.size, b.size)
+}
+
+proof fn covers_the_start(a: [Point], b: [Point], i: Int, j: Int) {
+  require 0 < i <= a.size and 0 < j <= b.size
+  decreases i + j
+  claim squared_gap(a[0], b[0]) <= leash(a, b, i, j)
+
+  if i > 1 { covers_the_start(a, b, i - 1, j) }
+  if j > 1 { covers_the_start(a, b, i, j - 1) }
+  if i > 1 and j > 1 { covers_the_start(a, b, i - 1, j - 1) }
+}
+
+// Each point of `a` is within the leash of some point of `b`.
+pub proof fn has_a_partner(a: [Point], b: [Point], i: Int, j: Int, at: Int) {
+  require 0 <= at < i <= a.size and 0 < j <= b.size
+  decreases i + j
+  claim any partner in b { squared_gap(a[at], partner) <= leash(a, b, i, j) }
+
+  if at < i - 1 {
+    has_a_partner(a, b, i - 1, j, at)
+    if j > 1 {
+      has_a_partner(a, b, i, j - 1, at)
+      has_a_partner(a, b, i - 1, j - 1, at)
+    }
+  }
+}

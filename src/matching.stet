@@ -1,5 +1,6 @@
 // The distance between two routes, when either may have been driven backward or, if it's a loop,
 // from another start.
+import ./bounds
 import ./frechet
 import ./geometry { Square, max_square }
 import ./route { Route, Way }
@@ -83,6 +84,37 @@ pub spec fn distance(first: Route, second: Route, rules: Rules) -> Int {
   if rules.may_reverse { min(forward, least(first, second, rules, true, count)) } else { forward }
 }
 
+// An alignment that has that distance, for proofs to name.
+pub spec fn best_alignment(first: Route, second: Route, rules: Rules) -> Alignment {
+  opaque
+
+  claim result.suits(first, second)
+  claim result.distance(first, second) == distance(first, second, rules)
+  claim not result.first.is_reversed and (rules.may_reverse or not result.second.is_reversed)
+  claim max(result.first.start, result.second.start) < rules.starts_to_try(first, second)
+
+  count = rules.starts_to_try(first, second)
+  is_reversed = least(first, second, rules, false, count) > distance(first, second, rules)
+  rules.alignment(second, is_reversed, best_start(first, second, rules, is_reversed, count))
+}
+
+spec fn best_start(
+  first: Route,
+  second: Route,
+  rules: Rules,
+  is_reversed: Bool,
+  count: Size,
+) -> Size {
+  require 0 < count <= rules.starts_to_try(first, second)
+  claim result < count
+  claim from_start(first, second, rules, is_reversed, result)
+    == least(first, second, rules, is_reversed, count)
+
+  last = from_start(first, second, rules, is_reversed, count - 1)
+  if last == least(first, second, rules, is_reversed, count) { return count - 1 }
+  best_start(first, second, rules, is_reversed, count - 1)
+}
+
 pub data Match { square: Square, alignment: Alignment }
 
 pub spec fn Match.is_reached(self, first: Route, second: Route) -> Bool {
@@ -96,6 +128,7 @@ pub fn within(first: Route, second: Route, rules: Rules, limit: Square) -> Match
     found.square == distance(first, second, rules) and found.is_reached(first, second)
   }
 
+  if bounds.lower_bound(first, second, rules) > limit { return none }
   forward = in_direction(first, second, rules, false, limit)
   if not rules.may_reverse { return forward }
   in_direction(first, second, rules, true, forward?.square else limit) else forward

@@ -1,11 +1,19 @@
 // A recorded route, and the ways in which it can be walked.
 import ./geometry { Point }
+import ./outline { Outline }
 
 pub type Points = List<Point> where it.size > 0
 
-pub type Route { pub readonly name: Text, pub readonly points: Points }
+pub type Route {
+  pub readonly name: Text,
+  pub readonly points: Points,
+  pub readonly outline: Outline,
+}
+  claim @outline.is_around(@points)
 
-pub fn Route.new(name: Str, take points: Points) -> Route { Route { name, points } }
+pub fn Route.new(name: Str, take points: Points) -> Route {
+  Route { name, outline: Outline.around(points), points }
+}
 
 // A loop's last point is its first point again.
 pub fn Route.is_loop(self) -> Bool { @points.size > 1 and @points[0] == @points[@points.size - 1] }
