@@ -1,4 +1,5 @@
 // Sorts routes into groups around representatives. A route is named by its index in the list.
+import ./bounds
 import ./geometry { Square }
 import ./matching { Match, Rules, distance }
 import ./route { Route }
@@ -88,7 +89,7 @@ fn representatives(routes: [Route], rules: Rules, limit: Square) -> List<Size> {
 }
 
 // The closest of the candidates that are within the limit. A tie goes to the first.
-pub fn nearest(
+fn nearest(
   routes: [Route],
   candidates: [Size],
   route: Route,
@@ -116,6 +117,21 @@ pub fn nearest(
   }
 
   best
+}
+
+// The closest of the candidates, however far away they are.
+pub fn closest(routes: [Route], candidates: [Size], route: Route, rules: Rules) -> Neighbor? {
+  proved require every index in candidates { index < routes.size }
+  claim (result is none) == candidates.is_empty()
+  claim if result is some(best) {
+    candidates.has(best.index)
+      and best.is_measured(routes, route, rules)
+      and every index in candidates { distance(routes[index], route, rules) >= best.found.square }
+  }
+
+  // The distance to a good guess lets the bounds rule out most of the others.
+  guess = try candidates.min_by(index => bounds.lower_bound(routes[index], route, rules))
+  nearest(routes, candidates, route, rules, matching.measure(routes[guess], route, rules).square)
 }
 
 pub data Member { index: Size, found: Match }

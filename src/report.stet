@@ -1,7 +1,8 @@
 // Words the results for the terminal.
 import unicode
 import ./comparison { Comparison }
-import ./geometry { squared_gap }
+import ./departures { Stretch }
+import ./geometry { Square }
 import ./grouping
 import ./length { Length }
 import ./matching { Match, Rules }
@@ -9,11 +10,13 @@ import ./route { Route, Way }
 
 pub fn on_two(first: Route, second: Route, rules: Rules, within: Length?) -> Text {
   found = matching.measure(first, second, rules)
-  compared = comparison.compare(first, second, rules, found, within?.limit() else found.square)
+  limit = within?.limit() else found.square
+  compared = comparison.compare(first, second, rules, found, limit)
   var text = "{summary(first, second, compared)}\n"
   if within is some(length) {
-    verdict = if found.square <= length.limit() { "The same trip" } else { "Not the same trip" }
+    verdict = if found.square <= limit { "The same trip" } else { "Not the same trip" }
     text += "{verdict} within {length}.\n"
+    text += indented(departure_lines(first, second, compared, limit))
   }
 
   "{text}\n{pair_table(first, second, compared)}"
@@ -23,32 +26,60 @@ pub data Settings { rules: Rules, within: Length, shows_pairs: Bool }
 
 pub fn on_groups(routes: [Route], settings: Settings) -> Text {
   roles = grouping.group(routes, settings.rules, settings.within.limit())
-  var body = "", group_count = 0
+  var body = "", repeated = List<Size>(), outliers = List<Size>()
   for index, route in routes {
+    invariant every other in repeated + outliers { other < routes.size }
+
     if roles[index] is :member(_) { continue }
     members = grouping.members(roles, index)
-    group_count += 1
-    body += "\nGroup {group_count}: {(members.size + 1).with_noun("route", "routes")} around {route.name}\n"
+    if members.is_empty() {
+      outliers.push(index)
+      continue
+    }
+
+    repeated.push(index)
+    body += "\nGroup {repeated.size}: {members.size + 1} routes around {route.name}\n"
     for member in members {
-      body += entry(route, routes[member.index], member.found, settings)
+      body += indented(entry(route, routes[member.index], member.found, settings))
     }
   }
 
-  routes_read = routes.size.with_noun("route", "routes")
-  "{routes_read} within {settings.within}: {group_count.with_noun("group", "groups")}\n{body}"
+  if not outliers.is_empty() { body += "\nOutliers\n" }
+  for index in outliers {
+    body += indented(
+      if repeated.is_empty() {
+        outlier_entry(routes, outliers.filter(other => other != index), routes[index], settings)
+      } else {
+        outlier_entry(routes, repeated, routes[index], settings)
+      }
+    )
+  }
+
+  groups = repeated.size.with_noun("group", "groups")
+  alone = outliers.size.with_noun("outlier", "outliers")
+  "{routes.size.with_noun("route", "routes")} within {settings.within}: {groups}, {alone}\n{body}"
 }
 
-// What's said of one route, beside its representative.
+fn outlier_entry(routes: [Route], candidates: [Size], route: Route, settings: Settings) -> Text {
+  proved require every index in candidates { index < routes.size }
+
+  closest = grouping.closest(routes, candidates, route, settings.rules)
+    else return "{route.name}: there's no other route\n"
+  entry(routes[closest.index], route, closest.found, settings)
+}
+
+// What's said of the second route, beside the first.
 fn entry(first: Route, second: Route, found: Match, settings: Settings) -> Text {
   proved require found.is_reached(first, second)
 
-  compared = comparison.compare(first, second, settings.rules, found, settings.within.limit())
-  var text = "  {summary(first, second, compared)}\n"
-  if settings.shows_pairs { text += indented(pair_table(first, second, compared)) }
-  text
+  limit = settings.within.limit()
+  compared = comparison.compare(first, second, settings.rules, found, limit)
+  var details = departure_lines(first, second, compared, limit)
+  if settings.shows_pairs { details += pair_table(first, second, compared) }
+  "{summary(first, second, compared)}\n{indented(details)}"
 }
 
-fn indented(text: Str) -> Text { text.lines().map(line => "    {line}\n").join("") }
+fn indented(text: Str) -> Text { text.lines().map(line => "  {line}\n").join("") }
 
 fn summary(first: Route, second: Route, compared: Comparison) -> Text {
   square = compared.square
@@ -66,17 +97,47 @@ fn summary(first: Route, second: Route, compared: Comparison) -> Text {
   text
 }
 
-fn pair_table(first: Route, second: Route, compared: Comparison) -> Text {
+fn departure_lines(first: Route, second: Route, compared: Comparison, limit: Square) -> Text {
+  proved require compared.is_right(first, second)
+
   (first_way, second_way) = (compared.alignment.first, compared.alignment.second)
+  gaps = compared.gaps(first, second)
+  var text = ""
+  for stretch in departures.find(gaps, limit) {
+    (from, to) = (compared.pairs[stretch.from], compared.pairs[stretch.to - 1])
+    own = span(second, second_way, from.second, to.second)
+    beside = span(first, first_way, from.first, to.first)
+    text += "departs at {own}, beside {beside} of {first.name}\n"
+
+    at = widest(gaps, stretch)
+    own_point = point(second, second_way, compared.pairs[at].second)
+    partner = point(first, first_way, compared.pairs[at].first)
+    text += "  widest gap {Length.root_of(gaps[at])}, from {own_point} to {partner}\n"
+  }
+
+  text
+}
+
+fn widest(gaps: [Square], stretch: Stretch) -> Size {
+  offset = gaps[stretch.from..stretch.to].find_max_by(gap => gap) else panic("a stretch has a pair")
+  stretch.from + offset
+}
+
+// Names the points from one step of a walk to another.
+fn span(route: Route, way: Way, from: Size, to: Size) -> Text {
+  if from == to { return "point {number(route, way, from)}" }
+  if to - from == route.points.size - 1 { return "every point" }
+  "points {number(route, way, from)} to {number(route, way, to)}"
+}
+
+fn pair_table(first: Route, second: Route, compared: Comparison) -> Text {
+  proved require compared.is_right(first, second)
+
   var rows: List<List<Text>> = [[first.name, second.name, "gap"]]
-  for pair in compared.pairs {
-    gap = squared_gap(
-      first.point_at(first_way, pair.first),
-      second.point_at(second_way, pair.second),
-    )
+  for at, gap in compared.gaps(first, second) {
     rows.push([
-      point(first, first_way, pair.first),
-      point(second, second_way, pair.second),
+      point(first, compared.alignment.first, compared.pairs[at].first),
+      point(second, compared.alignment.second, compared.pairs[at].second),
       "{Length.root_of(gap)}",
     ])
   }
