@@ -1,6 +1,8 @@
 // The discrete Fréchet distance between two lists of points, each walked from first to last.
 import ./geometry { Point, Square, max_square, squared_gap }
 
+part proofs/frechet
+
 // Longer than any squared gap.
 const impossible: i128 = max_square + 1
 
@@ -23,55 +25,96 @@ pub spec fn leash(a: [Point], b: [Point], i: Int, j: Int) -> Int {
 // The square of the discrete Fréchet distance.
 pub spec fn distance(a: [Point], b: [Point]) -> Int { leash(a, b, a.size, b.size) }
 
-// One row of the table of leashes. Every leash that's over the limit is stored as the limit plus
-// one, and all the others are in `from..to`. Similar routes keep that band narrow.
-type Row { leashes: List<i128>, from: Size, to: Size }
-
-spec fn is_row(row: Row, a: [Point], b: [Point], i: Int, limit: Int) -> Bool {
-  0 <= i <= a.size and row.leashes.size == b.size + 1 and every j in 0..b.size + 1 {
-    row.leashes[j] == min(leash(a, b, i, j), limit + 1)
-      and (row.from <= j < row.to or leash(a, b, i, j) > limit)
-  }
-}
-
 // Returns the square of the distance, or none if that's over `limit`.
 pub fn distance_within(a: [Point], b: [Point], limit: Square) -> Square? {
   claim (result is none) == (distance(a, b) > limit)
   claim if result is some(square) { square == distance(a, b) }
 
-  var row = Row { leashes: List.filled(b.size + 1, i128(limit) + 1), from: 0, to: 1 }
-  row.leashes[0] = 0
-  for i in 0..a.size {
-    invariant is_row(row, a, b, i, limit)
-
-    advance(edit row, a, b, i, limit)
-  }
-
-  square = row.leashes[b.size]
+  square = last_row(a, b, 0, limit)[b.size]
   if square <= limit { square } else { none }
 }
 
+// In one pass, finds a square that the distance from `a` to any `size` points in a row of `b` is at
+// least. Returns none only if all of those are over `limit`.
+pub fn bound_within(a: [Point], b: [Point], size: Size, limit: Square) -> Square? {
+  require size <= b.size
+  claim every start in 0..b.size - size + 1 {
+    distance(a, b[start..start + size]) >= (result else limit + 1)
+  }
+
+  leashes = last_row(a, b, b.size - size, limit)
+  square = leashes[size..].min() else panic("the row has a cell for the end of `b`")
+  prove every start in 0..b.size - size + 1 { distance(a, b[start..start + size]) >= square } by {
+    slack_only_helps(a, b, size, start, a.size, size)
+    prove leashes[size..][start] >= square
+  }
+
+  if square <= limit { square } else { none }
+}
+
+// Like `leash`, when up to `slack` points at the start of `b` may be skipped.
+spec fn loose(a: [Point], b: [Point], slack: Size, i: Int, j: Int) -> Int {
+  require 0 <= i <= a.size and 0 <= j <= b.size
+  decreases i + j
+  claim 0 <= result <= impossible
+  claim if slack == 0 { result == leash(a, b, i, j) }
+
+  if i == 0 or j == 0 {
+    return if i == 0 and j <= slack { 0 } else { impossible }
+  }
+
+  waited = min(loose(a, b, slack, i - 1, j), loose(a, b, slack, i, j - 1))
+  max(min(loose(a, b, slack, i - 1, j - 1), waited), squared_gap(a[i - 1], b[j - 1]))
+}
+
+// One row of the table of leashes. Every leash that's over the limit is stored as the limit plus
+// one, and all the others are in `from..to`. Similar routes keep that band narrow.
+type Row { leashes: List<i128>, from: Size, to: Size }
+
+spec fn is_row(row: Row, a: [Point], b: [Point], slack: Size, i: Int, limit: Int) -> Bool {
+  0 <= i <= a.size and row.leashes.size == b.size + 1 and every j in 0..b.size + 1 {
+    row.leashes[j] == min(loose(a, b, slack, i, j), limit + 1)
+      and (row.from <= j < row.to or loose(a, b, slack, i, j) > limit)
+  }
+}
+
+fn last_row(a: [Point], b: [Point], slack: Size, limit: Square) -> List<i128> {
+  require slack <= b.size
+  claim result.size == b.size + 1
+  claim every j in 0..b.size + 1 { result[j] == min(loose(a, b, slack, a.size, j), limit + 1) }
+
+  leashes = List.filled_by(b.size + 1, j => if j <= slack { i128(0) } else { i128(limit) + 1 })
+  var row = Row { leashes, from: 0, to: slack + 1 }
+  for i in 0..a.size {
+    invariant is_row(row, a, b, slack, i, limit)
+
+    advance(edit row, a, b, slack, i, limit)
+  }
+
+  row.leashes
+}
+
 // Turns row `i` into row `i + 1`, visiting only the cells that the band can lead to.
-fn advance(edit row: Row, a: [Point], b: [Point], i: Size, limit: Square) {
+fn advance(edit row: Row, a: [Point], b: [Point], slack: Size, i: Size, limit: Square) {
   require i < a.size and row.leashes.size == b.size + 1
-  proved require is_row(row, a, b, i, limit)
-  claim is_row(row, a, b, i + 1, limit)
+  proved require is_row(row, a, b, slack, i, limit)
+  claim is_row(row, a, b, slack, i + 1, limit)
 
   too_long = i128(limit) + 1
   var j = row.from, diagonal = too_long, left = too_long
   var from: Size = b.size + 1, to: Size = 0
-  proof stays_too_long(a, b, i, 0, min(j, b.size + 1), limit)
+  proof stays_too_long(a, b, slack, i, 0, min(j, b.size + 1), limit)
   while j <= b.size and (j <= row.to or left < too_long) {
     invariant row.leashes.size == b.size + 1
-    invariant every k in j..b.size + 1 { row.leashes[k] == min(leash(a, b, i, k), too_long) }
+    invariant every k in j..b.size + 1 { row.leashes[k] == min(loose(a, b, slack, i, k), too_long) }
     invariant every k in 0..min(j, b.size + 1) {
-      row.leashes[k] == min(leash(a, b, i + 1, k), too_long)
-        and (from <= k < to or leash(a, b, i + 1, k) > limit)
+      row.leashes[k] == min(loose(a, b, slack, i + 1, k), too_long)
+        and (from <= k < to or loose(a, b, slack, i + 1, k) > limit)
     }
 
     invariant if 0 < j <= b.size {
-      diagonal == min(leash(a, b, i, j - 1), too_long)
-        and left == min(leash(a, b, i + 1, j - 1), too_long)
+      diagonal == min(loose(a, b, slack, i, j - 1), too_long)
+        and left == min(loose(a, b, slack, i + 1, j - 1), too_long)
     }
 
     above = row.leashes[j]
@@ -83,64 +126,6 @@ fn advance(edit row: Row, a: [Point], b: [Point], i: Size, limit: Square) {
     j += 1
   }
 
-  proof stays_too_long(a, b, i, min(j, b.size + 1), b.size + 1, limit)
+  proof stays_too_long(a, b, slack, i, min(j, b.size + 1), b.size + 1, limit)
   (row.from, row.to) = (from, to)
-}
-
-// Cells that can only be reached from cells over the limit are over it too.
-proof fn stays_too_long(a: [Point], b: [Point], i: Int, from: Int, to: Int, limit: Square) {
-  require 0 <= i < a.size and 0 <= from <= to <= b.size + 1
-  require from == to or from == 0 or leash(a, b, i + 1, from - 1) > limit
-  require from == to or every j in max(from - 1, 0)..to { leash(a, b, i, j) > limit }
-  decreases to - from
-  claim every j in from..to { leash(a, b, i + 1, j) > limit }
-
-  if from < to { stays_too_long(a, b, i, from + 1, to, limit) }
-}
-
-// It doesn't matter which list comes first.
-pub proof fn is_symmetric(a: [Point], b: [Point], i: Int, j: Int) {
-  require 0 <= i <= a.size and 0 <= j <= b.size
-  decreases i + j
-  claim leash(a, b, i, j) == leash(b, a, j, i)
-
-  if i > 0 and j > 0 {
-    is_symmetric(a, b, i - 1, j - 1)
-    is_symmetric(a, b, i - 1, j)
-    is_symmetric(a, b, i, j - 1)
-  }
-}
-
-// The first points are always paired, and so are the last.
-pub proof fn covers_the_ends(a: [Point], b: [Point]) {
-  require a.size > 0 and b.size > 0
-  claim squared_gap(a[0], b[0]) <= distance(a, b)
-  claim squared_gap(a[a.size - 1], b[b.size - 1]) <= distance(a, b)
-
-  covers_the_start(a, b, a.size, b.size)
-}
-
-proof fn covers_the_start(a: [Point], b: [Point], i: Int, j: Int) {
-  require 0 < i <= a.size and 0 < j <= b.size
-  decreases i + j
-  claim squared_gap(a[0], b[0]) <= leash(a, b, i, j)
-
-  if i > 1 { covers_the_start(a, b, i - 1, j) }
-  if j > 1 { covers_the_start(a, b, i, j - 1) }
-  if i > 1 and j > 1 { covers_the_start(a, b, i - 1, j - 1) }
-}
-
-// Each point of `a` is within the leash of some point of `b`.
-pub proof fn has_a_partner(a: [Point], b: [Point], i: Int, j: Int, at: Int) {
-  require 0 <= at < i <= a.size and 0 < j <= b.size
-  decreases i + j
-  claim any partner in b { squared_gap(a[at], partner) <= leash(a, b, i, j) }
-
-  if at < i - 1 {
-    has_a_partner(a, b, i - 1, j, at)
-    if j > 1 {
-      has_a_partner(a, b, i, j - 1, at)
-      has_a_partner(a, b, i - 1, j - 1, at)
-    }
-  }
 }

@@ -130,8 +130,9 @@ pub fn within(first: Route, second: Route, rules: Rules, limit: Square) -> Match
 
   if bounds.lower_bound(first, second, rules) > limit { return none }
   forward = in_direction(first, second, rules, false, limit)
-  if not rules.may_reverse { return forward }
-  in_direction(first, second, rules, true, forward?.square else limit) else forward
+  to_beat = forward?.square else limit + 1
+  if not rules.may_reverse or to_beat == 0 { return forward }
+  in_direction(first, second, rules, true, to_beat - 1) else forward
 }
 
 fn in_direction(
