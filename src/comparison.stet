@@ -1,26 +1,33 @@
 // Pairs up the points of two routes whose distance is known.
-import ./frechet
-import ./geometry { Square, squared_gap }
+import ./geometry { Square, max_square, squared_gap }
 import ./matching { Alignment, Match, Rules }
-import ./pairing { Cost, Pair }
+import ./pairing { Cost, Limits, Pair }
 import ./route { Route }
 
-// The pairs count steps of the two walks that `alignment` gives.
-pub data Comparison { square: Square, alignment: Alignment, pairs: List<Pair> }
+// A pairing of two routes. Its pairs count steps of the two walks that `alignment` gives.
+pub data Paired { alignment: Alignment, pairs: List<Pair>, cost: Cost }
 
-pub spec fn Comparison.is_right(self, first: Route, second: Route) -> Bool {
+pub spec fn Paired.fits(self, first: Route, second: Route, leash: Int) -> Bool {
   @alignment.suits(first, second)
     and pairing.is_pairing(@pairs, first.points.size, second.points.size)
     and pairing.fits(
       @pairs,
       first.walked(@alignment.first),
       second.walked(@alignment.second),
-      @square,
+      leash,
     )
 }
 
-// One long detour can make many alignments tie for the distance, even those that go the wrong way
-// round. So this tries the likely ones beside the one that was found, and keeps the tidiest.
+pub data Comparison {
+  square: Square,
+  on_leash: Paired,  // fits the shortest leash
+
+  // Stays within the tolerance the most, on any leash. The shortest one would blur a detour, by
+  // dragging the other walker to wherever it's nearest the detour's far end. It's none if the
+  // routes never part.
+  off_leash: Paired?,
+}
+
 pub fn compare(
   first: Route,
   second: Route,
@@ -29,25 +36,52 @@ pub fn compare(
   tolerance: Square,
 ) -> Comparison {
   proved require found.is_reached(first, second)
-  claim result.square == found.square and result.is_right(first, second)
+  claim result.square == found.square and result.on_leash.fits(first, second, found.square)
+  claim (result.off_leash is none) == (found.square <= tolerance)
+  claim if result.off_leash is some(paired) { paired.fits(first, second, max_square) }
 
+  // One long detour can make many alignments tie for the distance, even those that go the wrong way
+  // round, so the one that was found may not be the one that was driven.
   var alignments = likely_alignments(first, second, rules, tolerance)
   alignments.push_unique(found.alignment)
 
-  var best: (Comparison, Cost)? = none
-  for alignment in alignments {
-    invariant if best is some((kept, _)) {
-      kept.square == found.square and kept.is_right(first, second)
-    }
+  square = found.square
+  tight = Limits { leash: square, tolerance }
+  on_leash = tidiest(first, second, alignments, tight) else panic("the match fits its own leash")
+  if square <= tolerance { return Comparison { square, on_leash, off_leash: none } }
 
-    (a, b) = (first.walk(alignment.first), second.walk(alignment.second))
-    if frechet.distance_within(a, b, found.square) is none { continue }
-    paired = pairing.tidiest(a, b, found.square, tolerance)
-    if best is some((_, cost)) and not paired.cost.is_below(cost) { continue }
-    best = (Comparison { square: found.square, alignment, pairs: paired.pairs }, paired.cost)
+  loose = Limits { leash: max_square, tolerance, most_wide: on_leash.cost.wide_pairs }
+  off_leash = tidiest(first, second, alignments, loose) else panic("a longer leash loses nothing")
+  is_reversed = off_leash.alignment.second.is_reversed
+  if on_leash.alignment.second.is_reversed == is_reversed {
+    return Comparison { square, on_leash, off_leash }
   }
 
-  (best else panic("the alignment that was found fits its own leash")).0
+  // If both directions fit the leash, the detours tell which was driven.
+  alignments.retain(alignment => alignment.second.is_reversed == is_reversed)
+  Comparison {
+    square,
+    on_leash: tidiest(first, second, alignments, tight) else on_leash,
+    off_leash,
+  }
+}
+
+// The tidiest pairing that's within the limits, in any of the alignments. A tie goes to the first.
+fn tidiest(first: Route, second: Route, alignments: [Alignment], limits: Limits) -> Paired? {
+  claim if result is some(paired) { paired.fits(first, second, limits.leash) }
+
+  var best: Paired? = none
+  for alignment in alignments {
+    invariant if best is some(kept) { kept.fits(first, second, limits.leash) }
+
+    (a, b) = (first.walk(alignment.first), second.walk(alignment.second))
+    most_wide = best?.cost.wide_pairs else limits.most_wide
+    found = pairing.tidiest(a, b, Limits { ..limits, most_wide }) else continue
+    if best is some(kept) and not found.cost.is_below(kept.cost) { continue }
+    best = Paired { alignment, pairs: found.pairs, cost: found.cost }
+  }
+
+  best
 }
 
 // In each direction, the closest start on each of a loop's passes by the other route's start.
@@ -82,8 +116,8 @@ fn start_gap(first: Route, second: Route, alignment: Alignment) -> Square {
 }
 
 // The squared gap of each pair.
-pub fn Comparison.gaps(self, first: Route, second: Route) -> List<Square> {
-  proved require @is_right(first, second)
+pub fn Paired.gaps(self, first: Route, second: Route) -> List<Square> {
+  proved require @fits(first, second, max_square)
   claim result.size == @pairs.size
   claim every at, pair in @pairs {
     result[at] == squared_gap(

@@ -1,9 +1,9 @@
 import ./model { Trip }
 import ./route { Way }
 
-fn compared(first: [(Int, Int)], second: [(Int, Int)], tolerance: Square) -> Comparison {
+fn compared(first: [(Int, Int)], second: [(Int, Int)], tolerance: Square) -> Paired {
   (a, b) = (Route("a", model.points(first)), Route("b", model.points(second)))
-  compare(a, b, Rules {}, matching.measure(a, b, Rules {}), tolerance)
+  compare(a, b, Rules {}, matching.measure(a, b, Rules {}), tolerance).on_leash
 }
 
 test "a far-off point doesn't hide which way round a loop was driven" {
@@ -39,7 +39,8 @@ test "the pairs follow a walk that the rules allow, and their widest gap is the 
   tolerance: u8,
 ) {
   (first, second) = (a.route(), b.route())
-  found = compare(first, second, rules, matching.measure(first, second, rules), tolerance % 32)
+  found =
+    compare(first, second, rules, matching.measure(first, second, rules), tolerance % 32).on_leash
   (first_walk, second_walk) =
     (first.walk(found.alignment.first), second.walk(found.alignment.second))
   expect model.drives(first, rules).has(first_walk) and model.drives(second, rules).has(second_walk)

@@ -119,7 +119,7 @@ test "an outlier's detours are shown against the closest repeated trip" with sce
 
       Outliers
         wed: 40 (squared 1600) from mon, reversed
-          departs at points 6 to 4, beside points 2 to 3 of mon
+          departs at points 4 to 6, beside points 2 to 3 of mon
             widest gap 40, from 5 (20,40) to 3 (20,0)
           departs at point 1, beside point 4 of mon
             widest gap 9, from 1 (30,9) to 4 (30,0)
@@ -156,6 +156,22 @@ test "compare shows a skipped stop as a departure" with scenarios {
       "Not the same trip within 1.",
       "  departs at point 2, beside point 3 of a",
       "    widest gap 8, from 2 (5,0) to 3 (5,8)",
+      "",
+    ]
+  })
+}
+
+test "one stray point departs alone, though it's nearest another part of the route" with scenarios {
+  routes = """
+    a: 0,0 10,0 20,0 30,0 30,10 30,20 30,30
+    b: 0,0 10,90 20,0 30,0 30,10 30,20 30,30
+    """
+  with_tool(() => {
+    expect run_command("compare - a b -w 1", input: routes).stdout.lines()[..5] == [
+      "b: 63.246 (squared 4000) from a",
+      "Not the same trip within 1.",
+      "  departs at point 2, beside point 2 of a",
+      "    widest gap 90, from 2 (10,90) to 2 (10,0)",
       "",
     ]
   })

@@ -40,24 +40,30 @@ pub fn Cost.is_below(self, other: Cost) -> Bool {
 
 pub data Pairing { pairs: List<Pair>, cost: Cost }
 
-// Of the pairings that fit `leash`, returns one with the fewest pairs wider than `tolerance`, and
-// then the least total gap. Any other could let a long detour excuse drifting apart elsewhere.
-pub fn tidiest(a: [Point], b: [Point], leash: Square, tolerance: Square) -> Pairing {
-  require a.size > 0 and b.size > 0
-  proved require frechet.distance(a, b) <= leash
-  claim is_pairing(result.pairs, a.size, b.size)
-  claim fits(result.pairs, a, b, leash)
+// No pair may be wider than `leash`, and at most `most_wide` may be wider than `tolerance`.
+pub data Limits { leash: Square, tolerance: Square, most_wide: Int = Int.max_value() }
 
-  (rows, cost) = cheapest_moves(a, b, leash, tolerance)
+// Of the pairings within the limits, returns one with the fewest wide pairs, and then the least
+// total gap. Any other could let a long detour excuse drifting apart elsewhere.
+pub fn tidiest(a: [Point], b: [Point], limits: Limits) -> Pairing? {
+  require a.size > 0 and b.size > 0
+  claim if result is some(found) {
+    is_pairing(found.pairs, a.size, b.size) and fits(found.pairs, a, b, limits.leash)
+  }
+
+  (rows, cost) = try cheapest_moves(a, b, limits)
   var pairs = List<Pair>(), at = Pair { first: a.size - 1, second: b.size - 1 }
   loop {
-    invariant fits(pairs, a, b, leash)
+    invariant fits(pairs, a, b, limits.leash)
     invariant every k in 1..pairs.size { is_step(pairs[k], pairs[k - 1]) }
     invariant if pairs.size > 0 { is_step(at, pairs[pairs.size - 1]) }
     invariant (pairs.first() else at).first == a.size - 1
     invariant (pairs.first() else at).second == b.size - 1
 
-    if squared_gap(a[at.first], b[at.second]) > leash { panic("every move keeps to the leash") }
+    if squared_gap(a[at.first], b[at.second]) > limits.leash {
+      panic("every move keeps to the leash")
+    }
+
     pairs.push(at)
     if at.first == 0 and at.second == 0 { break }
     row = rows[at.first]
@@ -75,10 +81,10 @@ pub fn tidiest(a: [Point], b: [Point], leash: Square, tolerance: Square) -> Pair
 type Move = both | first | second
 
 // The last move of the cheapest way to pair one point of `a` with `b[from]`, `b[from + 1]` and so
-// on. Only the band that the leash can reach is kept.
+// on. Only the band that the limits allow is kept.
 data Row { from: Size, moves: List<Move> }
 
-fn cheapest_moves(a: [Point], b: [Point], leash: Square, tolerance: Square) -> (List<Row>, Cost) {
+fn cheapest_moves(a: [Point], b: [Point], limits: Limits) -> (List<Row>, Cost)? {
   var rows = List<Row>(), costs = List<Cost?>.filled(b.size, none), from = 0, to = 0
   for i, point in a {
     var row = Row { from, moves: [] }, j = from, left: Cost? = none
@@ -86,9 +92,8 @@ fn cheapest_moves(a: [Point], b: [Point], leash: Square, tolerance: Square) -> (
     above_to = to
     while j < b.size and (j <= above_to or left is not none) {
       (move, before) = cheapest_of(diagonal, costs[j], left)
-      gap = squared_gap(point, b[j])
       diagonal = costs[j]
-      left = if gap <= leash { before.map(cost => cost.with_gap(gap, tolerance)) } else { none }
+      left = before?.with_gap(squared_gap(point, b[j]), limits)
       costs[j] = left
       row.moves.push(move)
       if left is not none { to = j + 1 } else if j == from { from += 1 }
@@ -98,7 +103,7 @@ fn cheapest_moves(a: [Point], b: [Point], leash: Square, tolerance: Square) -> (
     rows.push(row)
   }
 
-  (rows, costs[b.size - 1] else panic("some pairing fits the leash"))
+  (rows, try costs[b.size - 1])
 }
 
 fn cheapest_of(both: Cost?, first: Cost?, second: Cost?) -> (Move, Cost?) {
@@ -111,9 +116,9 @@ fn is_cheaper(cost: Cost?, other: Cost?) -> Bool {
   this.is_below(other else return true)
 }
 
-fn Cost.with_gap(self, gap: Square, tolerance: Square) -> Cost {
-  Cost {
-    wide_pairs: @wide_pairs + if gap > tolerance { 1 } else { 0 },
-    total_gap: @total_gap + F64(gap).sqrt(),
-  }
+// The cost with one more pair, or none if that breaks a limit.
+fn Cost.with_gap(self, gap: Square, limits: Limits) -> Cost? {
+  wide_pairs = @wide_pairs + if gap > limits.tolerance { 1 } else { 0 }
+  if gap > limits.leash or wide_pairs > limits.most_wide { return none }
+  Cost { wide_pairs, total_gap: @total_gap + F64(gap).sqrt() }
 }

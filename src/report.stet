@@ -1,8 +1,8 @@
 // Words the results for the terminal.
 import unicode
-import ./comparison { Comparison }
+import ./comparison { Comparison, Paired }
 import ./departures { Stretch }
-import ./geometry { Square }
+import ./geometry { Square, max_square }
 import ./grouping
 import ./length { Length }
 import ./matching { Match, Rules }
@@ -19,7 +19,7 @@ pub fn on_two(first: Route, second: Route, rules: Rules, within: Length?) -> Tex
     text += indented(departure_lines(first, second, compared, limit))
   }
 
-  "{text}\n{pair_table(first, second, compared)}"
+  "{text}\n{pair_table(first, second, compared.on_leash)}"
 }
 
 pub data Settings { rules: Rules, within: Length, shows_pairs: Bool }
@@ -75,7 +75,7 @@ fn entry(first: Route, second: Route, found: Match, settings: Settings) -> Text 
   limit = settings.within.limit()
   compared = comparison.compare(first, second, settings.rules, found, limit)
   var details = departure_lines(first, second, compared, limit)
-  if settings.shows_pairs { details += pair_table(first, second, compared) }
+  if settings.shows_pairs { details += pair_table(first, second, compared.on_leash) }
   "{summary(first, second, compared)}\n{indented(details)}"
 }
 
@@ -83,7 +83,7 @@ fn indented(text: Str) -> Text { text.lines().map(line => "  {line}\n").join("")
 
 fn summary(first: Route, second: Route, compared: Comparison) -> Text {
   square = compared.square
-  (first_way, second_way) = (compared.alignment.first, compared.alignment.second)
+  (first_way, second_way) = (compared.on_leash.alignment.first, compared.on_leash.alignment.second)
   var text = "{second.name}: {Length.root_of(square)} (squared {square}) from {first.name}"
   if second_way.is_reversed { text += ", reversed" }
   if second_way.start > 0 {
@@ -98,20 +98,21 @@ fn summary(first: Route, second: Route, compared: Comparison) -> Text {
 }
 
 fn departure_lines(first: Route, second: Route, compared: Comparison, limit: Square) -> Text {
-  proved require compared.is_right(first, second)
+  proved require if compared.off_leash is some(paired) { paired.fits(first, second, max_square) }
 
-  (first_way, second_way) = (compared.alignment.first, compared.alignment.second)
-  gaps = compared.gaps(first, second)
+  paired = compared.off_leash else return ""
+  (first_way, second_way) = (paired.alignment.first, paired.alignment.second)
+  gaps = paired.gaps(first, second)
   var text = ""
   for stretch in departures.find(gaps, limit) {
-    (from, to) = (compared.pairs[stretch.from], compared.pairs[stretch.to - 1])
+    (from, to) = (paired.pairs[stretch.from], paired.pairs[stretch.to - 1])
     own = span(second, second_way, from.second, to.second)
     beside = span(first, first_way, from.first, to.first)
     text += "departs at {own}, beside {beside} of {first.name}\n"
 
     at = widest(gaps, stretch)
-    own_point = point(second, second_way, compared.pairs[at].second)
-    partner = point(first, first_way, compared.pairs[at].first)
+    own_point = point(second, second_way, paired.pairs[at].second)
+    partner = point(first, first_way, paired.pairs[at].first)
     text += "  widest gap {Length.root_of(gaps[at])}, from {own_point} to {partner}\n"
   }
 
@@ -123,21 +124,22 @@ fn widest(gaps: [Square], stretch: Stretch) -> Size {
   stretch.from + offset
 }
 
-// Names the points from one step of a walk to another.
+// Names the points from one step of a walk to another, in the order that the file has them.
 fn span(route: Route, way: Way, from: Size, to: Size) -> Text {
   if from == to { return "point {number(route, way, from)}" }
   if to - from == route.points.size - 1 { return "every point" }
-  "points {number(route, way, from)} to {number(route, way, to)}"
+  (earlier, later) = if way.is_reversed { (to, from) } else { (from, to) }
+  "points {number(route, way, earlier)} to {number(route, way, later)}"
 }
 
-fn pair_table(first: Route, second: Route, compared: Comparison) -> Text {
-  proved require compared.is_right(first, second)
+fn pair_table(first: Route, second: Route, paired: Paired) -> Text {
+  proved require paired.fits(first, second, max_square)
 
   var rows: List<List<Text>> = [[first.name, second.name, "gap"]]
-  for at, gap in compared.gaps(first, second) {
+  for at, gap in paired.gaps(first, second) {
     rows.push([
-      point(first, compared.alignment.first, compared.pairs[at].first),
-      point(second, compared.alignment.second, compared.pairs[at].second),
+      point(first, paired.alignment.first, paired.pairs[at].first),
+      point(second, paired.alignment.second, paired.pairs[at].second),
       "{Length.root_of(gap)}",
     ])
   }
