@@ -1,0 +1,52 @@
+#!/bin/sh
+# Runs the built program, $PROGRAM, on many routes, long routes and the widest coordinates.
+set -eu
+
+# 5,000 loops of 200 points: 50 trips, each driven from 100 starts, and half the time backward.
+awk 'BEGIN {
+  for (route = 0; route < 5000; route++) {
+    trip = route % 50; lap = int(route / 50); step = lap % 2 ? -1 : 1
+    printf "r%d:", route
+    for (i = 0; i <= 200; i++) {
+      angle = ((400 + 2 * lap + step * i) % 200) * 6.283185307 / 200
+      printf " %d,%d", 300 * trip + 5000 * cos(angle) + lap % 3, 5000 * sin(angle)
+    }
+    print ""
+  }
+}' > many
+"$PROGRAM" group many --within 10 > out
+test "$(sed -n 1p out)" = '5,000 routes within 10: 50 groups, 0 outliers'
+test "$(grep -c ': 100 routes around' out)" = 50
+
+# A trip of 200,000 points, and the way back.
+awk 'BEGIN {
+  printf "there:"; for (i = 0; i < 200000; i++) printf " %d,0", 10 * i
+  printf "\nback:"; for (i = 199999; i >= 0; i--) printf " %d,3", 10 * i + 4
+  print ""
+}' > long
+"$PROGRAM" compare long there back > out
+test "$(sed -n 1p out)" = 'back: 5 (squared 25) from there, reversed'
+test "$(wc -l < out)" -eq 200003
+
+# Two loops of 2,000 points. One stray point makes every start fit the leash, which is the slowest
+# case for the search.
+awk 'BEGIN {
+  for (route = 0; route < 2; route++) {
+    printf route ? "driven:" : "planned:"
+    for (i = 0; i <= 2000; i++) {
+      angle = ((route ? 2500 - i : i) % 2000) * 6.283185307 / 2000
+      if (route && i == 700) printf " 900000,900000"
+      else printf " %d,%d", 10000 * cos(angle), 10000 * sin(angle)
+    }
+    print ""
+  }
+}' > stray
+"$PROGRAM" compare stray planned driven --within 10 > out
+test "$(grep departs out)" = '  departs at point 701, beside point 1801 of planned'
+
+far=1000000000000000000
+printf 'low: -%s,-%s\nhigh: %s,%s\n' $far $far $far $far > corners
+"$PROGRAM" group corners --within 2828427124746190097.604 > out
+test "$(sed -n 1p out)" = '2 routes within 2828427124746190097.604: 1 group, 0 outliers'
+"$PROGRAM" group corners --within 2828427124746190097.603 > out
+test "$(sed -n 1p out)" = '2 routes within 2828427124746190097.603: 0 groups, 2 outliers'
