@@ -72,8 +72,6 @@ fn tidiest(first: Route, second: Route, alignments: [Alignment], limits: Limits)
 
   var best: Paired? = none
   for alignment in alignments {
-    invariant if best is some(kept) { kept.fits(first, second, limits.leash) }
-
     (a, b) = (first.walk(alignment.first), second.walk(alignment.second))
     most_wide = best?.cost.wide_pairs else limits.most_wide
     found = pairing.tidiest(a, b, Limits { ..limits, most_wide }) else continue

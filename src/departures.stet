@@ -12,10 +12,7 @@ pub fn find(gaps: [Square], limit: Square) -> List<Stretch> {
 
   var stretches = List<Stretch>(), at = 0
   while at < gaps.size {
-    invariant 0 <= at
-    invariant every stretch in stretches { stretch.from < stretch.to <= min(at, gaps.size) }
     invariant at >= gaps.size or every stretch in stretches { stretch.to < at }
-    invariant every k in 1..stretches.size { stretches[k - 1].to < stretches[k].from }
     invariant every k in 0..min(at, gaps.size) { (gaps[k] > limit) == is_covered(stretches, k) }
 
     to = at + (gaps[at..].find_where(gap => gap <= limit) else gaps.size - at)

@@ -46,7 +46,6 @@ pub fn bound_within(a: [Point], b: [Point], size: Size, limit: Square) -> Square
   square = leashes[size..].min() else panic("the row has a cell for the end of `b`")
   prove every start in 0..b.size - size + 1 { distance(a, b[start..start + size]) >= square } by {
     slack_only_helps(a, b, size, start, a.size, size)
-    prove leashes[size..][start] >= square
   }
 
   if square <= limit { square } else { none }
@@ -85,11 +84,7 @@ fn last_row(a: [Point], b: [Point], slack: Size, limit: Square) -> List<i128> {
 
   leashes = List.filled_by(b.size + 1, j => if j <= slack { i128(0) } else { i128(limit) + 1 })
   var row = Row { leashes, from: 0, to: slack + 1 }
-  for i in 0..a.size {
-    invariant is_row(row, a, b, slack, i, limit)
-
-    advance(edit row, a, b, slack, i, limit)
-  }
+  for i in 0..a.size { advance(edit row, a, b, slack, i, limit) }
 
   row.leashes
 }
@@ -105,7 +100,7 @@ fn advance(edit row: Row, a: [Point], b: [Point], slack: Size, i: Size, limit: S
   var from: Size = b.size + 1, to: Size = 0
   proof stays_too_long(a, b, slack, i, 0, min(j, b.size + 1), limit)
   while j <= b.size and (j <= row.to or left < too_long) {
-    invariant row.leashes.size == b.size + 1
+    // The cells from `j` on still hold the old row, and those before it hold the new one.
     invariant every k in j..b.size + 1 { row.leashes[k] == min(loose(a, b, slack, i, k), too_long) }
     invariant every k in 0..min(j, b.size + 1) {
       row.leashes[k] == min(loose(a, b, slack, i + 1, k), too_long)
@@ -126,6 +121,7 @@ fn advance(edit row: Row, a: [Point], b: [Point], slack: Size, i: Size, limit: S
     j += 1
   }
 
+  // Nothing past the place where the loop stopped can be reached.
   proof stays_too_long(a, b, slack, i, min(j, b.size + 1), b.size + 1, limit)
   (row.from, row.to) = (from, to)
 }

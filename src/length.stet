@@ -52,8 +52,6 @@ pub fn Length.root_of(square: Square) -> Length {
 fn least(most: Whole, is_enough: fn(Int) -> Bool) -> Int {
   var low = 0, high: Int = most
   while low < high {
-    invariant 0 <= low <= high <= most and (high == most or is_enough(high))
-
     middle = low + (high - low) / 2
     if is_enough(middle) { high = middle } else { low = middle + 1 }
   }

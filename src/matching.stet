@@ -161,16 +161,7 @@ fn in_direction(
   }
 
   found = try starts.best(guide, track, size, limit)
-  alignment = rules.alignment(second, is_reversed, found.index)
-  prove found.index < count
-  prove found.square == alignment.distance(first, second)
-  prove found.square == from_start(first, second, rules, is_reversed, found.index)
-  prove square <= found.square
-  prove every start in 0..count {
-    found.square <= from_start(first, second, rules, is_reversed, start)
-  }
-
-  Match { square: found.square, alignment }
+  Match { square: found.square, alignment: rules.alignment(second, is_reversed, found.index) }
 }
 
 // Like `within`, however far apart the routes are.

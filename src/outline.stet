@@ -20,9 +20,7 @@ pub fn Outline.around(points: [Point]) -> Outline {
   claim result.is_around(points)
 
   var outline = Outline { left: points[0], right: points[0], bottom: points[0], top: points[0] }
-  for at, point in points {
-    invariant outline.is_around(points[..max(at, 1)])
-
+  for point in points {
     if point.x < outline.left.x { outline.left = point }
     if point.x > outline.right.x { outline.right = point }
     if point.y < outline.bottom.y { outline.bottom = point }

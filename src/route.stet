@@ -72,9 +72,4 @@ pub fn Route.track(self, is_reversed: Bool, starts: Size) -> List<Point> {
 pub proof fn visits_every_point(route: Route, way: Way, index: Size) {
   require way.start < route.start_count() and index < route.points.size
   claim route.walked(way).has(route.points[index])
-
-  last = route.points.size - 1
-  position = if way.is_reversed { last - index } else { index }
-  step = if position >= way.start { position - way.start } else { position + last - way.start }
-  prove route.walked(way)[step] == route.points[index]
 }

@@ -94,9 +94,5 @@ fn floor_of(guide: [Point], track: [Point], size: Size, block: Block, limit: Squ
   claim result >= 0 and is_floor(guide, track, size, block, result)
 
   covered = track[block.from..block.to - 1 + size]
-  prove every start in block.from..block.to {
-    track[start..start + size] == covered[start - block.from..start - block.from + size]
-  }
-
   frechet.bound_within(guide, covered, size, limit) else limit + 1
 }

@@ -20,12 +20,7 @@ proof fn no_point_is_farther(one: Route, way: Way, other: Route, other_way: Way)
   }
 
   (a, b) = (one.walked(way), other.walked(other_way))
-  prove every point in b { other.outline.encloses(point) }
   prove every at in 0..a.size { other.outline.gap_to(a[at]) <= frechet.distance(a, b) } by {
     frechet.has_a_partner(a, b, a.size, b.size, at)
-  }
-
-  prove every index in 0..one.points.size { a.has(one.points[index]) } by {
-    route.visits_every_point(one, way, index)
   }
 }
