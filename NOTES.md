@@ -10,6 +10,10 @@ SPEC.md leaves these open. Each has the answer that the program takes for now.
   the fewest groups.
 - **What is an outlier?** A route that's alone in its group. A detour that was driven twice makes
   a group of its own.
+- **Should departures come from the printed pairing?** They come from a second one, which has no
+  leash and as few pairs over the chosen distance as can be found. The shortest leash would blur a
+  detour, by dragging the other walker toward its far end. So a departure's widest gap can be more
+  than the distance, and its pairs can differ from the printed ones.
 
 ## Rules that must always hold
 1. The distance is the shortest leash: some pairing fits it, and none fits a shorter one.
@@ -19,3 +23,22 @@ SPEC.md leaves these open. Each has the answer that the program takes for now.
 4. A quick bounding check never discards a pair that the full comparison would accept.
 5. A trip is the same trip when it's driven backward, and a loop when it starts somewhere else.
 6. The departures are exactly the stretches where the paired points are too far apart.
+
+## Other rules
+- Points have two coordinates. Their range is set by squares having to fit in 128 bits.
+- A route at exactly the chosen distance is within it.
+- A route joins the nearest representative, even one that comes later in the file. A tie goes to the
+  earlier one.
+- An outlier is shown against the nearest representative that has members. If no trip is repeated,
+  it's shown against the nearest other route.
+- Groups, members and outliers are listed in the file's order.
+- Points are numbered from 1 as the file has them. A loop's last point is its point 1 again, and a
+  stretch of a loop such as "points 7 to 2" runs on through point 1.
+- A departure that spans the place where the walk of a loop begins is listed as two stretches.
+- Of the pairings on the shortest leash, the one printed has few pairs over the chosen distance,
+  and then a small total gap. If both directions are as good, the route isn't called reversed.
+- Names are case-sensitive and can't repeat. They may have spaces and colons, but no control
+  characters. Blank lines and lines that begin with # are skipped.
+- The first mistake in a file stops the run, and nothing is printed but the error. A file with no
+  routes isn't a mistake.
+- `compare` exits with 0 whether or not the routes are the same trip.
