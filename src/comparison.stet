@@ -44,6 +44,7 @@ pub fn compare(
   // round, so the one that was found may not be the one that was driven.
   var alignments = likely_alignments(first, second, rules, tolerance)
   alignments.push_unique(found.alignment)
+  alignments.sort_by(alignment => alignment.second.is_reversed)  // A tie goes to the forward one.
 
   square = found.square
   tight = Limits { leash: square, tolerance }
@@ -75,7 +76,7 @@ fn tidiest(first: Route, second: Route, alignments: [Alignment], limits: Limits)
     (a, b) = (first.walk(alignment.first), second.walk(alignment.second))
     most_wide = best?.cost.wide_pairs else limits.most_wide
     found = pairing.tidiest(a, b, Limits { ..limits, most_wide }) else continue
-    if best is some(kept) and not found.cost.is_below(kept.cost) { continue }
+    if best is some(kept) and not found.is_tidier_than(kept.cost) { continue }
     best = Paired { alignment, pairs: found.pairs, cost: found.cost }
   }
 
@@ -89,9 +90,14 @@ fn likely_alignments(
   rules: Rules,
   tolerance: Square,
 ) -> List<Alignment> {
+  // If either route is the same both ways, so are the pairings, though not the likely starts.
+  tries_reversed = rules.may_reverse
+    and not first.is_same_both_ways(rules.start_count(first))
+    and not second.is_same_both_ways(rules.start_count(second))
+
   var likely = List<Alignment>()
   for is_reversed in [false, true] {
-    if is_reversed and not rules.may_reverse { continue }
+    if is_reversed and not tries_reversed { continue }
     count = rules.starts_to_try(first, second)
     all = List.filled_by(count, start => rules.alignment(second, is_reversed, start))
     gaps = all.map(alignment => start_gap(first, second, alignment))

@@ -1,4 +1,4 @@
-import ./model { Trip }
+import ./model { Sketch, Trip }
 import ./route { Way }
 
 fn compared(first: [(Int, Int)], second: [(Int, Int)], tolerance: Square) -> Paired {
@@ -46,4 +46,44 @@ test "the pairs follow a walk that the rules allow, and their widest gap is the 
   expect model.drives(first, rules).has(first_walk) and model.drives(second, rules).has(second_walk)
   expect found.pairs.map(pair => model.gap(first_walk[pair.first], second_walk[pair.second])).max()
     == model.distance(first, second, rules)
+}
+
+fn is_called_reversed(first: Route, second: Route, rules: Rules, tolerance: Square) -> Bool {
+  found = matching.measure(first, second, rules)
+  compare(first, second, rules, found, tolerance).on_leash.alignment.second.is_reversed
+}
+
+test "the order in which gaps are added up doesn't break a tie between the directions" {
+  crossing = [(3, -1), (1, 1), (2, 3)]
+  expect not compared([(-2, 2)], crossing, 4).alignment.second.is_reversed
+}
+
+test "nothing is called the reverse of a there-and-back route, whichever end is nearer its start" {
+  expect not compared([(0, 1), (1, -1), (0, 1)], [(0, 0), (-1, -1)], 4).alignment.second.is_reversed
+}
+
+test "a there-and-back route has no direction, wherever it starts" (
+  out: Sketch,
+  other: Trip,
+  tolerance: u8,
+) {
+  points = model.drawn(out)
+  there_and_back = Route("there and back", points + points.reversed()[1..])
+  for drive in model.drives(there_and_back, Rules { may_reverse: false }) {
+    route = Route("drive", drive)
+    expect not is_called_reversed(route, other.route(), Rules {}, tolerance % 32)
+    expect not is_called_reversed(other.route(), route, Rules {}, tolerance % 32)
+  }
+}
+
+test "a route and its reverse aren't both called reversed" (
+  a: Trip,
+  b: Trip,
+  rules: Rules,
+  tolerance: u8,
+) {
+  (first, forward) = (a.route(), b.route())
+  backward = Route("backward", forward.points.reversed())
+  expect not is_called_reversed(first, forward, rules, tolerance % 32)
+    or not is_called_reversed(first, backward, rules, tolerance % 32)
 }

@@ -44,6 +44,14 @@ awk 'BEGIN {
 "$PROGRAM" compare stray planned driven --within 10 > out
 test "$(grep departs out)" = '  departs at point 701, beside point 1801 of planned'
 
+# A loop that stands still for 200,000 points before it sets off.
+awk 'BEGIN {
+  printf "parked:"; for (i = 0; i < 200000; i++) printf " 0,0"
+  print " 90,0 90,90 0,0\nback: 0,0 90,90 90,0 0,0"
+}' > parked
+"$PROGRAM" compare parked parked back > out
+test "$(sed -n 1p out)" = 'back: 0 (squared 0) from parked, reversed'
+
 far=1000000000000000000
 printf 'low: -%s,-%s\nhigh: %s,%s\n' $far $far $far $far > corners
 "$PROGRAM" group corners --within 2828427124746190097.604 > out
