@@ -8,7 +8,7 @@ import ./route { Route }
 pub data Paired { alignment: Alignment, pairs: List<Pair>, cost: Cost }
 
 pub spec fn Paired.fits(self, first: Route, second: Route, leash: Int) -> Bool {
-  @alignment.suits(first, second)
+  @alignment.is_in_range(first, second)
     and pairing.is_pairing(@pairs, first.points.size, second.points.size)
     and pairing.fits(
       @pairs,
@@ -35,10 +35,13 @@ pub fn compare(
   found: Match,
   tolerance: Square,
 ) -> Comparison {
-  proved require found.is_reached(first, second)
+  proved require found.is_reached(first, second, rules)
   claim result.square == found.square and result.on_leash.fits(first, second, found.square)
+  claim result.on_leash.alignment.suits(first, second, rules)
   claim (result.off_leash is none) == (found.square <= tolerance)
-  claim if result.off_leash is some(paired) { paired.fits(first, second, max_square) }
+  claim if result.off_leash is some(paired) {
+    paired.fits(first, second, max_square) and paired.alignment.suits(first, second, rules)
+  }
 
   // One long detour can make many alignments tie for the distance, even those that go the wrong way
   // round, so the one that was found may not be the one that was driven.
@@ -69,7 +72,9 @@ pub fn compare(
 
 // The tidiest pairing that's within the limits, in any of the alignments. A tie goes to the first.
 fn tidiest(first: Route, second: Route, alignments: [Alignment], limits: Limits) -> Paired? {
-  claim if result is some(paired) { paired.fits(first, second, limits.leash) }
+  claim if result is some(paired) {
+    paired.fits(first, second, limits.leash) and alignments.has(paired.alignment)
+  }
 
   var best: Paired? = none
   for alignment in alignments {
@@ -90,6 +95,8 @@ fn likely_alignments(
   rules: Rules,
   tolerance: Square,
 ) -> List<Alignment> {
+  claim every alignment in result { alignment.suits(first, second, rules) }
+
   // If either route is the same both ways, so are the pairings, though not the likely starts.
   tries_reversed = rules.may_reverse
     and not first.is_same_both_ways(rules.start_count(first))

@@ -39,11 +39,15 @@ test "the pairs follow a walk that the rules allow, and their widest gap is the 
   tolerance: u8,
 ) {
   (first, second) = (a.route(), b.route())
-  found =
-    compare(first, second, rules, matching.measure(first, second, rules), tolerance % 32).on_leash
+  comparison = compare(first, second, rules, matching.measure(first, second, rules), tolerance % 32)
+  found = comparison.on_leash
+  for paired in [found, comparison.off_leash else found] {
+    expect model.drives(first, rules).has(first.walk(paired.alignment.first))
+    expect model.drives(second, rules).has(second.walk(paired.alignment.second))
+  }
+
   (first_walk, second_walk) =
     (first.walk(found.alignment.first), second.walk(found.alignment.second))
-  expect model.drives(first, rules).has(first_walk) and model.drives(second, rules).has(second_walk)
   expect found.pairs.map(pair => model.gap(first_walk[pair.first], second_walk[pair.second])).max()
     == model.distance(first, second, rules)
 }

@@ -10,7 +10,7 @@ pub data Neighbor { index: Size, found: Match }
 pub spec fn Neighbor.is_measured(self, routes: [Route], route: Route, rules: Rules) -> Bool {
   @index < routes.size
     and @found.square == distance(routes[@index], route, rules)
-    and @found.is_reached(routes[@index], route)
+    and @found.is_reached(routes[@index], route, rules)
 }
 
 // Each route has one of these, so it's in exactly one group.

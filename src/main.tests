@@ -74,6 +74,29 @@ test "the direction and the start can each be held fixed" with scenarios {
   })
 }
 
+test "group and its departures keep to a fixed direction or start" with scenarios {
+  with_tool(() => {
+    trips = "a: 0,0 5,0 9,0\nb: 9,0 5,0 0,0"
+    expect run_command("group - -w 1 --same-direction", input: trips).stdout.lines()[..6] == [
+      "2 routes within 1: 0 groups, 2 outliers",
+      "",
+      "Outliers",
+      "  a: 9 (squared 81) from b",
+      "    departs at point 1, beside point 1 of b",
+      "      widest gap 9, from 1 (0,0) to 1 (9,0)",
+    ]
+
+    rounds = "a: 0,0 9,0 9,9 0,0\nb: 9,0 9,9 0,0 9,0"
+    expect run_command("group - -w 1 --same-start", input: rounds).stdout.lines()[..5] == [
+      "2 routes within 1: 0 groups, 2 outliers",
+      "",
+      "Outliers",
+      "  a: 9 (squared 81) from b",
+      "    departs at point 1, beside point 1 of b",
+    ]
+  })
+}
+
 test "group lists each representative's routes" with scenarios {
   with_tool(() => {
     expect run_command("group - --within 2", input: "{week}\n{loops}") == printed("""

@@ -12,6 +12,14 @@ pub fn Rules.start_count(self, route: Route) -> Size {
   if @may_move_start { route.start_count() } else { 1 }
 }
 
+// What the rules mean. This calls none of the code, so that a slip there can't change it too.
+pub spec fn Rules.allows(self, route: Route, way: Way) -> Bool {
+  last = route.points.size - 1
+  is_loop = route.points[0] == route.points[last]
+  (not way.is_reversed or @may_reverse)
+    and (way.start == 0 or (@may_move_start and is_loop and way.start < last))
+}
+
 // How each of two routes is walked.
 pub data Alignment { first: Way, second: Way }
 
@@ -30,12 +38,19 @@ pub fn Rules.starts_to_try(self, first: Route, second: Route) -> Size {
   @start_count(if @start_count(second) > 1 { second } else { first })
 }
 
-pub spec fn Alignment.suits(self, first: Route, second: Route) -> Bool {
+pub spec fn Alignment.is_in_range(self, first: Route, second: Route) -> Bool {
   @first.start < first.start_count() and @second.start < second.start_count()
 }
 
+// The rules allow both walks. The first goes forward, so the second's tells if they're opposed.
+pub spec fn Alignment.suits(self, first: Route, second: Route, rules: Rules) -> Bool {
+  claim if result { @is_in_range(first, second) }
+
+  rules.allows(first, @first) and rules.allows(second, @second) and not @first.is_reversed
+}
+
 pub spec fn Alignment.distance(self, first: Route, second: Route) -> Int {
-  require @suits(first, second)
+  require @is_in_range(first, second)
 
   frechet.distance(first.walked(@first), second.walked(@second))
 }
@@ -88,9 +103,8 @@ pub spec fn distance(first: Route, second: Route, rules: Rules) -> Int {
 pub spec fn best_alignment(first: Route, second: Route, rules: Rules) -> Alignment {
   opaque
 
-  claim result.suits(first, second)
+  claim result.suits(first, second, rules)
   claim result.distance(first, second) == distance(first, second, rules)
-  claim not result.first.is_reversed and (rules.may_reverse or not result.second.is_reversed)
   claim max(result.first.start, result.second.start) < rules.starts_to_try(first, second)
 
   count = rules.starts_to_try(first, second)
@@ -117,15 +131,15 @@ spec fn best_start(
 
 pub data Match { square: Square, alignment: Alignment }
 
-pub spec fn Match.is_reached(self, first: Route, second: Route) -> Bool {
-  @alignment.suits(first, second) and @alignment.distance(first, second) == @square
+pub spec fn Match.is_reached(self, first: Route, second: Route, rules: Rules) -> Bool {
+  @alignment.suits(first, second, rules) and @alignment.distance(first, second) == @square
 }
 
 // Returns the distance and an alignment that has it, or none if the distance is over `limit`.
 pub fn within(first: Route, second: Route, rules: Rules, limit: Square) -> Match? {
   claim (result is none) == (distance(first, second, rules) > limit)
   claim if result is some(found) {
-    found.square == distance(first, second, rules) and found.is_reached(first, second)
+    found.square == distance(first, second, rules) and found.is_reached(first, second, rules)
   }
 
   if bounds.lower_bound(first, second, rules) > limit { return none }
@@ -142,9 +156,12 @@ fn in_direction(
   is_reversed: Bool,
   limit: Square,
 ) -> Match? {
+  proved require rules.may_reverse or not is_reversed
   spec square = least(first, second, rules, is_reversed, rules.starts_to_try(first, second))
   claim (result is none) == (square > limit)
-  claim if result is some(found) { found.square == square and found.is_reached(first, second) }
+  claim if result is some(found) {
+    found.square == square and found.is_reached(first, second, rules)
+  }
 
   count = rules.starts_to_try(first, second)
   (guide, track, size) = if rules.start_count(second) > 1 {
@@ -166,7 +183,7 @@ fn in_direction(
 
 // Like `within`, however far apart the routes are.
 pub fn measure(first: Route, second: Route, rules: Rules) -> Match {
-  claim result.square == distance(first, second, rules) and result.is_reached(first, second)
+  claim result.square == distance(first, second, rules) and result.is_reached(first, second, rules)
 
   with_growing_limit(limit => within(first, second, rules, limit))
     else panic("no two routes are farther apart than the plane is wide")

@@ -70,7 +70,7 @@ fn outlier_entry(routes: [Route], candidates: [Size], route: Route, settings: Se
 
 // What's said of the second route, beside the first.
 fn entry(first: Route, second: Route, found: Match, settings: Settings) -> Text {
-  proved require found.is_reached(first, second)
+  proved require found.is_reached(first, second, settings.rules)
 
   limit = settings.within.limit()
   compared = comparison.compare(first, second, settings.rules, found, limit)

@@ -2,7 +2,7 @@
 part of bounds
 
 proof fn overhang_is_a_bound(first: Route, second: Route, alignment: Alignment) {
-  require alignment.suits(first, second)
+  require alignment.is_in_range(first, second)
   claim second.outline.overhang(first.outline) <= alignment.distance(first, second)
   claim first.outline.overhang(second.outline) <= alignment.distance(first, second)
 
