@@ -1,7 +1,7 @@
 // The discrete Fréchet distance between two lists of points, each walked from first to last.
 import ./geometry { Point, Square, max_square, squared_gap }
 
-part proofs/frechet
+part proofs/frechet, proofs/symmetry
 
 // Longer than any squared gap.
 const impossible: i128 = max_square + 1

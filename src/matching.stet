@@ -6,6 +6,8 @@ import ./geometry { Square, max_square }
 import ./route { Route, Way }
 import ./starts
 
+part proofs/matching
+
 pub data Rules { may_reverse: Bool = true, may_move_start: Bool = true }
 
 pub fn Rules.start_count(self, route: Route) -> Size {
@@ -184,6 +186,15 @@ fn in_direction(
 // Like `within`, however far apart the routes are.
 pub fn measure(first: Route, second: Route, rules: Rules) -> Match {
   claim result.square == distance(first, second, rules) and result.is_reached(first, second, rules)
+
+  // No other way to walk them is closer, though most are never tried.
+  claim every walks: Alignment {
+    if rules.allows(first, walks.first) and rules.allows(second, walks.second) {
+      result.square <= walks.distance(first, second)
+    }
+  } by {
+    no_walks_are_closer(first, second, rules, walks.first, walks.second)
+  }
 
   with_growing_limit(limit => within(first, second, rules, limit))
     else panic("no two routes are farther apart than the plane is wide")

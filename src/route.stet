@@ -1,6 +1,9 @@
 // A recorded route, and the ways in which it can be walked.
+import ./frechet { is_closed, turned }
 import ./geometry { Point }
 import ./outline { Outline }
+
+part proofs/route
 
 pub type Points = List<Point> where it.size > 0
 
