@@ -47,6 +47,11 @@ pub proof fn is_symmetric(a: [Point], b: [Point], i: Int, j: Int) {
   }
 }
 
+pub proof fn is_zero_to_itself(a: [Point], i: Int) {
+  require 0 <= i <= a.size
+  claim leash(a, a, i, i) == 0
+}
+
 // The first points are always paired, and so are the last.
 pub proof fn covers_the_ends(a: [Point], b: [Point]) {
   require a.size > 0 and b.size > 0
