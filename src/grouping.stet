@@ -13,21 +13,34 @@ pub spec fn Neighbor.is_measured(self, routes: [Route], route: Route, rules: Rul
     and @found.is_reached(routes[@index], route, rules)
 }
 
+// Whether the route at `index` is farther from `route`, or is as far and no earlier in the file.
+pub spec fn Neighbor.beats(self, index: Size, routes: [Route], route: Route, rules: Rules) -> Bool {
+  require index < routes.size
+
+  square = distance(routes[index], route, rules)
+  square > @found.square or (square == @found.square and index >= @index)
+}
+
+pub spec fn is_in_file_order(indexes: [Size], routes: [Route]) -> Bool {
+  every later, index in indexes {
+    index < routes.size and every earlier in 0..later { indexes[earlier] < index }
+  }
+}
+
 // Each route has one of these, so it's in exactly one group.
 pub type Role = representative | member(Neighbor)
 
 pub fn group(routes: [Route], rules: Rules, limit: Square) -> List<Role> {
   claim result.size == routes.size
 
-  // Every member is within the limit of its representative, and no other one is closer.
+  // Every member is within the limit of its representative, which is the nearest one.
   claim every index, role in result {
     if role is :member(of) {
       of.is_measured(routes, routes[index], rules)
         and result[of.index] is :representative
         and distance(routes[of.index], routes[index], rules) <= limit
         and every other in 0..routes.size {
-          result[other] is :member(_)
-            or distance(routes[other], routes[index], rules) >= of.found.square
+          result[other] is :member(_) or of.beats(other, routes, routes[index], rules)
         }
     }
   }
@@ -41,6 +54,14 @@ pub fn group(routes: [Route], rules: Rules, limit: Square) -> List<Role> {
     }
   }
 
+  // A route is passed over as a representative only if it's near an earlier one.
+  claim every index, role in result {
+    role is :representative or any earlier in 0..index {
+      result[earlier] is :representative
+        and distance(routes[earlier], routes[index], rules) <= limit
+    }
+  }
+
   chosen = representatives(routes, rules, limit)
   var roles = List<Role>()
   for index, route in routes {
@@ -51,9 +72,7 @@ pub fn group(routes: [Route], rules: Rules, limit: Square) -> List<Role> {
         chosen.has(of.index)
           and of.is_measured(routes, routes[at], rules)
           and of.found.square <= limit
-          and every other in chosen {
-            distance(routes[other], routes[at], rules) >= of.found.square
-          }
+          and every other in chosen { of.beats(other, routes, routes[at], rules) }
       }
     }
 
@@ -61,8 +80,10 @@ pub fn group(routes: [Route], rules: Rules, limit: Square) -> List<Role> {
       roles.push(:representative)
     } else {
       of = nearest(routes, chosen, route, rules, limit)
-        else panic("it was passed over for being near one")
-      roles.push(:member(of))
+
+      // It was passed over for being near one, so this can't stop the program.
+      prove of is not none
+      roles.push(:member(of else never))
     }
   }
 
@@ -71,10 +92,16 @@ pub fn group(routes: [Route], rules: Rules, limit: Square) -> List<Role> {
 
 // Takes each route in turn that isn't within the limit of one that was taken before.
 fn representatives(routes: [Route], rules: Rules, limit: Square) -> List<Size> {
-  claim every index in result { index < routes.size }
+  claim is_in_file_order(result, routes)
   claim every later in result {
     every earlier in result {
       earlier >= later or distance(routes[earlier], routes[later], rules) > limit
+    }
+  }
+
+  claim every index, route in routes {
+    result.has(index) or any earlier in result {
+      earlier < index and distance(routes[earlier], route, rules) <= limit
     }
   }
 
@@ -96,15 +123,14 @@ fn nearest(
   rules: Rules,
   limit: Square,
 ) -> Neighbor? {
-  proved require every index in candidates { index < routes.size }
+  proved require is_in_file_order(candidates, routes)
   claim if result is some(best) {
     candidates.has(best.index)
       and best.is_measured(routes, route, rules)
       and best.found.square <= limit
-  }
-
-  claim every index in candidates {
-    distance(routes[index], route, rules) >= (result?.found.square else limit + 1)
+      and every index in candidates { best.beats(index, routes, route, rules) }
+  } else {
+    every index in candidates { distance(routes[index], route, rules) > limit }
   }
 
   var best: Neighbor? = none
@@ -121,12 +147,12 @@ fn nearest(
 
 // The closest of the candidates, however far away they are.
 pub fn closest(routes: [Route], candidates: [Size], route: Route, rules: Rules) -> Neighbor? {
-  proved require every index in candidates { index < routes.size }
+  proved require is_in_file_order(candidates, routes)
   claim (result is none) == candidates.is_empty()
   claim if result is some(best) {
     candidates.has(best.index)
       and best.is_measured(routes, route, rules)
-      and every index in candidates { distance(routes[index], route, rules) >= best.found.square }
+      and every index in candidates { best.beats(index, routes, route, rules) }
   }
 
   // The distance to a good guess lets the bounds rule out most of the others.

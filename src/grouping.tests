@@ -29,6 +29,11 @@ test "a route joins the nearest representative, even a later one" {
   expect grouped([0, 5, 6], 25) == [0, 2, 2]
 }
 
+test "a route that's halfway between two representatives joins the earlier" {
+  expect grouped([0, 8, 4], 25) == [0, 1, 0]
+  expect grouped([8, 4, 0], 25) == [0, 0, 2]
+}
+
 test "matches the model" (trips: List<Trip>, rules: Rules, drawn_limit: u8) {
   routes = trips.first_items(6).map(trip => trip.route())
   limit = Int(drawn_limit % 32)

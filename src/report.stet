@@ -28,7 +28,9 @@ pub fn on_groups(routes: [Route], settings: Settings) -> Text {
   roles = grouping.group(routes, settings.rules, settings.within.limit())
   var body = "", repeated = List<Size>(), outliers = List<Size>()
   for index, route in routes {
-    invariant every other in repeated + outliers { other < routes.size }
+    invariant every other in repeated + outliers { other < index }
+    invariant grouping.is_in_file_order(repeated, routes)
+    invariant grouping.is_in_file_order(outliers, routes)
 
     if roles[index] is :member(_) { continue }
     members = grouping.members(roles, index)
@@ -61,7 +63,7 @@ pub fn on_groups(routes: [Route], settings: Settings) -> Text {
 }
 
 fn outlier_entry(routes: [Route], candidates: [Size], route: Route, settings: Settings) -> Text {
-  proved require every index in candidates { index < routes.size }
+  proved require grouping.is_in_file_order(candidates, routes)
 
   closest = grouping.closest(routes, candidates, route, settings.rules)
     else return "{route.name}: there's no other route\n"
