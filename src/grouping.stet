@@ -21,9 +21,9 @@ pub spec fn Neighbor.beats(self, index: Size, routes: [Route], route: Route, rul
   square > @found.square or (square == @found.square and index >= @index)
 }
 
-pub spec fn is_in_file_order(indexes: [Size], routes: [Route]) -> Bool {
+pub spec fn is_in_file_order(indexes: [Size], count: Int) -> Bool {
   every later, index in indexes {
-    index < routes.size and every earlier in 0..later { indexes[earlier] < index }
+    index < count and every earlier in 0..later { indexes[earlier] < index }
   }
 }
 
@@ -92,7 +92,7 @@ pub fn group(routes: [Route], rules: Rules, limit: Square) -> List<Role> {
 
 // Takes each route in turn that isn't within the limit of one that was taken before.
 fn representatives(routes: [Route], rules: Rules, limit: Square) -> List<Size> {
-  claim is_in_file_order(result, routes)
+  claim is_in_file_order(result, routes.size)
   claim every later in result {
     every earlier in result {
       earlier >= later or distance(routes[earlier], routes[later], rules) > limit
@@ -123,7 +123,7 @@ fn nearest(
   rules: Rules,
   limit: Square,
 ) -> Neighbor? {
-  proved require is_in_file_order(candidates, routes)
+  proved require is_in_file_order(candidates, routes.size)
   claim if result is some(best) {
     candidates.has(best.index)
       and best.is_measured(routes, route, rules)
@@ -147,7 +147,7 @@ fn nearest(
 
 // The closest of the candidates, however far away they are.
 pub fn closest(routes: [Route], candidates: [Size], route: Route, rules: Rules) -> Neighbor? {
-  proved require is_in_file_order(candidates, routes)
+  proved require is_in_file_order(candidates, routes.size)
   claim (result is none) == candidates.is_empty()
   claim if result is some(best) {
     candidates.has(best.index)
@@ -170,9 +170,8 @@ pub fn members(roles: [Role], representative: Size) -> List<Member> {
   }
 
   claim every index, role in roles {
-    if role is :member(of) and of.index == representative {
-      result.any(member => member.index == index)
-    }
+    result.count(member => member.index == index)
+      == if role is :member(of) and of.index == representative { 1 } else { 0 }
   }
 
   var found = List<Member>()

@@ -3,8 +3,8 @@ import unicode
 import ./comparison { Comparison, Paired }
 import ./departures { Stretch }
 import ./geometry { Square, max_square }
-import ./grouping
 import ./length { Length }
+import ./listing { Listing }
 import ./matching { Match, Rules }
 import ./route { Route, Way }
 
@@ -25,49 +25,29 @@ pub fn on_two(first: Route, second: Route, rules: Rules, within: Length?) -> Tex
 pub data Settings { rules: Rules, within: Length, shows_pairs: Bool }
 
 pub fn on_groups(routes: [Route], settings: Settings) -> Text {
-  roles = grouping.group(routes, settings.rules, settings.within.limit())
-  var body = "", repeated = List<Size>(), outliers = List<Size>()
-  for index, route in routes {
-    invariant every other in repeated + outliers { other < index }
-    invariant grouping.is_in_file_order(repeated, routes)
-    invariant grouping.is_in_file_order(outliers, routes)
-
-    if roles[index] is :member(_) { continue }
-    members = grouping.members(roles, index)
-    if members.is_empty() {
-      outliers.push(index)
-      continue
-    }
-
-    repeated.push(index)
-    body += "\nGroup {repeated.size}: {members.size + 1} routes around {route.name}\n"
-    for member in members {
-      body += indented(entry(route, routes[member.index], member.found, settings))
-    }
-  }
-
-  if not outliers.is_empty() { body += "\nOutliers\n" }
-  for index in outliers {
-    body += indented(
-      if repeated.is_empty() {
-        outlier_entry(routes, outliers.filter(other => other != index), routes[index], settings)
-      } else {
-        outlier_entry(routes, repeated, routes[index], settings)
-      }
-    )
-  }
-
-  groups = repeated.size.with_noun("group", "groups")
+  Listing { groups, outliers } = listing.of(routes, settings.rules, settings.within.limit())
+  trips = groups.size.with_noun("group", "groups")
   alone = outliers.size.with_noun("outlier", "outliers")
-  "{routes.size.with_noun("route", "routes")} within {settings.within}: {groups}, {alone}\n{body}"
-}
+  all = routes.size.with_noun("route", "routes")
+  var text = "{all} within {settings.within}: {trips}, {alone}\n"
+  for at, group in groups {
+    representative = routes[group.representative]
+    text += "\nGroup {at + 1}: {group.members.size + 1} routes around {representative.name}\n"
+    for member in group.members {
+      text += indented(entry(representative, routes[member.index], member.found, settings))
+    }
+  }
 
-fn outlier_entry(routes: [Route], candidates: [Size], route: Route, settings: Settings) -> Text {
-  proved require grouping.is_in_file_order(candidates, routes)
+  if not outliers.is_empty() { text += "\nOutliers\n" }
+  for outlier in outliers {
+    route = routes[outlier.index]
+    text += indented(match outlier.nearest {
+      some(nearest) => entry(routes[nearest.index], route, nearest.found, settings)
+      none => "{route.name}: there's no other route"
+    })
+  }
 
-  closest = grouping.closest(routes, candidates, route, settings.rules)
-    else return "{route.name}: there's no other route\n"
-  entry(routes[closest.index], route, closest.found, settings)
+  text
 }
 
 // What's said of the second route, beside the first.
