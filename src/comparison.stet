@@ -125,18 +125,3 @@ fn likely_alignments(
 fn start_gap(first: Route, second: Route, alignment: Alignment) -> Square {
   squared_gap(first.point_at(alignment.first, 0), second.point_at(alignment.second, 0))
 }
-
-// The squared gap of each pair.
-pub fn Paired.gaps(self, first: Route, second: Route) -> List<Square> {
-  proved require @fits(first, second, max_square)
-  claim result.size == @pairs.size
-  claim every at, pair in @pairs {
-    result[at] == squared_gap(
-      first.walked(@alignment.first)[pair.first],
-      second.walked(@alignment.second)[pair.second],
-    )
-  }
-
-  (a, b) = (first.walk(@alignment.first), second.walk(@alignment.second))
-  @pairs.map(pair => squared_gap(a[pair.first], b[pair.second]))
-}

@@ -4,6 +4,7 @@ import ./comparison { Comparison, Paired }
 import ./departures { Stretch }
 import ./geometry { Square, max_square }
 import ./length { Length }
+import ./links
 import ./listing { Listing }
 import ./matching { Match, Rules }
 import ./route { Route, Way }
@@ -84,7 +85,8 @@ fn departure_lines(first: Route, second: Route, compared: Comparison, limit: Squ
 
   paired = compared.off_leash else return ""
   (first_way, second_way) = (paired.alignment.first, paired.alignment.second)
-  gaps = paired.gaps(first, second)
+  all = links.of(paired, first, second)
+  gaps = all.map(link => link.square)
   var text = ""
   for stretch in departures.find(gaps, limit) {
     (from, to) = (paired.pairs[stretch.from], paired.pairs[stretch.to - 1])
@@ -93,8 +95,8 @@ fn departure_lines(first: Route, second: Route, compared: Comparison, limit: Squ
     text += "departs at {own}, beside {beside} of {first.name}\n"
 
     at = widest(gaps, stretch)
-    own_point = point(second, second_way, paired.pairs[at].second)
-    partner = point(first, first_way, paired.pairs[at].first)
+    own_point = point(second, all[at].second)
+    partner = point(first, all[at].first)
     text += "  widest gap {Length.root_of(gaps[at])}, from {own_point} to {partner}\n"
   }
 
@@ -118,20 +120,20 @@ fn pair_table(first: Route, second: Route, paired: Paired) -> Text {
   proved require paired.fits(first, second, max_square)
 
   var rows: List<List<Text>> = [[first.name, second.name, "gap"]]
-  for at, gap in paired.gaps(first, second) {
+  for link in links.of(paired, first, second) {
     rows.push([
-      point(first, paired.alignment.first, paired.pairs[at].first),
-      point(second, paired.alignment.second, paired.pairs[at].second),
-      "{Length.root_of(gap)}",
+      point(first, link.first),
+      point(second, link.second),
+      "{Length.root_of(link.square)}",
     ])
   }
 
   unicode.format_table(rows, [])
 }
 
-fn point(route: Route, way: Way, step: Size) -> Text {
-  place = route.point_at(way, step)
-  "{number(route, way, step)} ({place.x},{place.y})"
+fn point(route: Route, index: Size) -> Text {
+  place = route.points[index]
+  "{index + 1} ({place.x},{place.y})"
 }
 
 // People count a route's points from 1, in the order that the file has them.

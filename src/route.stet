@@ -38,10 +38,22 @@ pub spec fn Route.walked(self, way: Way) -> [Point] {
   points[way.start..] + points[1..way.start + 1]
 }
 
+// How many points a report can name. A loop's last point goes by the number of its first.
+pub spec fn Route.stop_count(self) -> Int {
+  last = @points.size - 1
+  if last > 0 and @points[0] == @points[last] { last } else { last + 1 }
+}
+
+// Whether a walker waits at the point `from`, or goes on to the next. Only a loop wraps round.
+pub spec fn Route.is_step(self, from: Int, to: Int, is_reversed: Bool) -> Bool {
+  (earlier, later) = if is_reversed { (to, from) } else { (from, to) }
+  0 <= later - earlier <= 1 or (later == 0 and earlier == @stop_count() - 1 == @points.size - 2)
+}
+
 // Which of the route's points is visited at a step of the walk.
 pub fn Route.index_at(self, way: Way, step: Size) -> Size {
   require way.start < @start_count() and step < @points.size
-  claim result < @points.size and @points[result] == @walked(way)[step]
+  claim result < @stop_count() and @points[result] == @walked(way)[step]
 
   last = @points.size - 1
   ahead = way.start + step

@@ -1,4 +1,4 @@
-// Turning a walk round, or moving its start, gives another walk of the same route.
+// Facts about a route's walks.
 part of route
 
 // The walk that retraces this one.
@@ -26,4 +26,19 @@ pub spec fn Route.further(self, way: Way, steps: Int) -> Way {
 
   ahead = way.start + steps
   Way { ..way, start: if ahead < @start_count() { ahead } else { ahead - @start_count() } }
+}
+
+// The step at which a walk visits a point. So each number comes up, even if points coincide.
+pub spec fn Route.step_at(self, way: Way, index: Size) -> Size {
+  require way.start < @start_count() and index < @stop_count()
+  claim result < @points.size and @index_at(way, result) == index
+
+  last = @points.size - 1
+  position = if way.is_reversed { last - index } else { index }
+  if position < way.start { position + last - way.start } else { position - way.start }
+}
+
+pub proof fn goes_to_the_next(route: Route, way: Way, from: Size, to: Size) {
+  require way.start < route.start_count() and from <= to <= from + 1 and to < route.points.size
+  claim route.is_step(route.index_at(way, from), route.index_at(way, to), way.is_reversed)
 }
