@@ -1,13 +1,14 @@
 // Words the results for the terminal.
 import unicode
 import ./comparison { Comparison, Paired }
-import ./departures { Stretch }
+import ./departures
 import ./geometry { Square, max_square }
 import ./length { Length }
 import ./links
 import ./listing { Listing }
 import ./matching { Match, Rules }
-import ./route { Route, Way }
+import ./route { Route }
+import ./span { Span }
 
 pub fn on_two(first: Route, second: Route, rules: Rules, within: Length?) -> Text {
   found = matching.measure(first, second, rules)
@@ -70,11 +71,11 @@ fn summary(first: Route, second: Route, compared: Comparison) -> Text {
   var text = "{second.name}: {Length.root_of(square)} (squared {square}) from {first.name}"
   if second_way.is_reversed { text += ", reversed" }
   if second_way.start > 0 {
-    text += ", starting at its point {number(second, second_way, 0)}"
+    text += ", starting at its point {number(second.index_at(second_way, 0))}"
   }
 
   if first_way.start > 0 {
-    text += ", starting at point {number(first, first_way, 0)} of {first.name}"
+    text += ", starting at point {number(first.index_at(first_way, 0))} of {first.name}"
   }
 
   text
@@ -84,36 +85,24 @@ fn departure_lines(first: Route, second: Route, compared: Comparison, limit: Squ
   proved require if compared.off_leash is some(paired) { paired.fits(first, second, max_square) }
 
   paired = compared.off_leash else return ""
-  (first_way, second_way) = (paired.alignment.first, paired.alignment.second)
-  all = links.of(paired, first, second)
-  gaps = all.map(link => link.square)
   var text = ""
-  for stretch in departures.find(gaps, limit) {
-    (from, to) = (paired.pairs[stretch.from], paired.pairs[stretch.to - 1])
-    own = span(second, second_way, from.second, to.second)
-    beside = span(first, first_way, from.first, to.first)
-    text += "departs at {own}, beside {beside} of {first.name}\n"
+  for departure in departures.of(paired, first, second, limit) {
+    text += "departs at {named(departure.own)}, beside {named(departure.beside)} of {first.name}\n"
 
-    at = widest(gaps, stretch)
-    own_point = point(second, all[at].second)
-    partner = point(first, all[at].first)
-    text += "  widest gap {Length.root_of(gaps[at])}, from {own_point} to {partner}\n"
+    widest = departure.widest
+    (own_point, partner) = (point(second, widest.second), point(first, widest.first))
+    text += "  widest gap {Length.root_of(widest.square)}, from {own_point} to {partner}\n"
   }
 
   text
 }
 
-fn widest(gaps: [Square], stretch: Stretch) -> Size {
-  offset = gaps[stretch.from..stretch.to].find_max_by(gap => gap) else panic("a stretch has a pair")
-  stretch.from + offset
-}
-
-// Names the points from one step of a walk to another, in the order that the file has them.
-fn span(route: Route, way: Way, from: Size, to: Size) -> Text {
-  if from == to { return "point {number(route, way, from)}" }
-  if to - from == route.points.size - 1 { return "every point" }
-  (earlier, later) = if way.is_reversed { (to, from) } else { (from, to) }
-  "points {number(route, way, earlier)} to {number(route, way, later)}"
+fn named(points: Span) -> Text {
+  match points {
+    :one(index) => "point {number(index)}"
+    :between(from, to) => "points {number(from)} to {number(to)}"
+    :all => "every point"
+  }
 }
 
 fn pair_table(first: Route, second: Route, paired: Paired) -> Text {
@@ -133,8 +122,8 @@ fn pair_table(first: Route, second: Route, paired: Paired) -> Text {
 
 fn point(route: Route, index: Size) -> Text {
   place = route.points[index]
-  "{index + 1} ({place.x},{place.y})"
+  "{number(index)} ({place.x},{place.y})"
 }
 
 // People count a route's points from 1, in the order that the file has them.
-fn number(route: Route, way: Way, step: Size) -> Int { route.index_at(way, step) + 1 }
+fn number(index: Size) -> Int { index + 1 }

@@ -61,3 +61,24 @@ pub proof fn uses_every_point_in_order(pairs: [Pair], first_size: Int, second_si
     }
   }
 }
+
+// The pairs from one to another have just the points between those two pairs' points.
+pub proof fn passes_every_point(pairs: [Pair], from: Int, to: Int) {
+  require 0 <= from <= to < pairs.size
+    and every at in 1..pairs.size { is_step(pairs[at - 1], pairs[at]) }
+  decreases to - from
+  claim every at in from..to + 1 {
+    pairs[from].first <= pairs[at].first <= pairs[to].first
+      and pairs[from].second <= pairs[at].second <= pairs[to].second
+  }
+
+  claim every i in pairs[from].first..pairs[to].first + 1 {
+    any at in from..to + 1 { pairs[at].first == i }
+  }
+
+  claim every j in pairs[from].second..pairs[to].second + 1 {
+    any at in from..to + 1 { pairs[at].second == j }
+  }
+
+  if from < to { passes_every_point(pairs, from, to - 1) }
+}
