@@ -37,14 +37,5 @@ test "a route that's halfway between two representatives joins the earlier" {
 test "matches the model" (trips: List<Trip>, rules: Rules, drawn_limit: u8) {
   routes = trips.first_items(6).map(trip => trip.route())
   limit = Int(drawn_limit % 32)
-  var chosen = List<Int>()
-  for index, route in routes {
-    if chosen.all(other => model.distance(routes[other], route, rules) > limit) {
-      chosen.push(index)
-    }
-  }
-
-  for index, actual in representative_of_each(routes, rules, limit) {
-    expect chosen.min_by(other => model.distance(routes[other], routes[index], rules)) == actual
-  }
+  expect representative_of_each(routes, rules, limit) == model.representatives(routes, rules, limit)
 }

@@ -66,3 +66,22 @@ pub fn distance(first: Route, second: Route, rules: Rules) -> Int {
   leashes = firsts.flat_map(a => drives(second, rules).map(b => leash(a, b)))
   leashes.min() else panic("a route can always be driven as it's written")
 }
+
+// For each route, the nearest of those that aren't within the limit of an earlier such one.
+pub fn representatives(routes: [Route], rules: Rules, limit: Int) -> List<Int> {
+  var chosen = List<Int>()
+  for index, route in routes {
+    if chosen.all(other => distance(routes[other], route, rules) > limit) { chosen.push(index) }
+  }
+
+  routes.map(route => {
+    chosen.min_by(other => distance(routes[other], route, rules)) else panic("the first is chosen")
+  })
+}
+
+// The root of a small square, rounded up to three places.
+pub fn root(square: Int) -> Text {
+  below = (square * 1_000_000).isqrt()
+  thousandths = if below * below == square * 1_000_000 { below } else { below + 1 }
+  "{thousandths / 1000}.{(thousandths % 1000).zero_pad(3)}".without_trailing_zeros()
+}

@@ -1,4 +1,6 @@
 import ./model { Trip }
+import ./pairing
+import ./route { Way }
 
 type Trips = List<Trip> where it.size <= 6
 
@@ -10,7 +12,7 @@ test "each route is listed once, and is under a representative only if it's with
 ) {
   routes = List.filled_by(trips.size, index => trips[index].route("{index}"))
   distance = Int(drawn_distance % 6)
-  within = Length.read("{distance}") else panic("that's a length")
+  within = whole(distance)
   var listed = List<Int>(), representative: Int? = none
   for line in on_groups(routes, Settings { rules, within, shows_pairs: false }).lines() {
     if line.starts_with("Group") {
@@ -61,4 +63,164 @@ test "a printed pairing names every point, in an order that can be driven" (
   rows = text.lines()[3..]
   expect orders(first, rules).has(visited(rows, 0))
   expect orders(second, rules).has(visited(rows, 2))
+}
+
+fn whole(distance: Int) -> Length { Length.read("{distance}") else panic("that's a length") }
+
+fn measured(first: Route, second: Route, rules: Rules) -> Text {
+  square = model.distance(first, second, rules)
+  "{second.name}: {model.root(square)} (squared {square}) from {first.name}"
+}
+
+test "the groups, the outliers and what each is measured against are the model's" (
+  trips: Trips,
+  rules: Rules,
+  drawn_distance: u8,
+) {
+  routes = List.filled_by(trips.size, index => trips[index].route("{index}"))
+  (indexes, distance) = (List.filled_by(routes.size, index => index), Int(drawn_distance % 6))
+  leaders = model.representatives(routes, rules, distance * distance)
+  repeated = indexes.filter(index => leaders.count(leader => leader == index) > 1)
+  alone = indexes.filter(index => leaders.count(leader => leader == index) == 1)
+
+  var expected = List<Text>()
+  for at, leader in repeated {
+    members = indexes.filter(index => index != leader and leaders[index] == leader)
+    expected += ["", "Group {at + 1}: {members.size + 1} routes around {leader}"]
+    expected += members.map(index => "  {measured(routes[leader], routes[index], rules)}")
+  }
+
+  if not alone.is_empty() { expected += ["", "Outliers"] }
+  for index in alone {
+    others = if repeated.is_empty() { alone.filter(other => other != index) } else { repeated }
+    expected.push(
+      match others.min_by(other => model.distance(routes[other], routes[index], rules)) {
+        some(other) => "  {measured(routes[other], routes[index], rules)}"
+        none => "  {index}: there's no other route"
+      }
+    )
+  }
+
+  // The tests below read what's left out here: how each route was lined up, and where it departs.
+  text = on_groups(routes, Settings { rules, within: whole(distance), shows_pairs: false })
+  lines = text.lines()
+  expect lines[1..].filter(line => not line.starts_with("    ")).map(line => "{line.cut(',').0}")
+    == expected
+  expect lines[0].words().filter_map(word => word.to_int())
+    == [routes.size, repeated.size, alone.size]
+}
+
+// The number of the point at each step of a walk, worked out without the program's `index_at`.
+fn numbers(route: Route, way: Way) -> List<Int> {
+  var all = List.filled_by(route.points.size, index => index + 1)
+  if route.points.first() == route.points.last() { all[all.size - 1] = 1 }
+  if way.is_reversed { all.reverse() }
+  for _ in 0..way.start { all = all[1..] + [all[1]] }
+  all
+}
+
+// A pair, with the numbers of its two points.
+data Row { pair: pairing.Pair, first: Int, second: Int, square: Int }
+
+fn rows_of(paired: Paired, first: Route, second: Route) -> List<Row> {
+  (a, b) = (numbers(first, paired.alignment.first), numbers(second, paired.alignment.second))
+  paired.pairs.map(pair => {
+    square = model.gap(first.points[a[pair.first] - 1], second.points[b[pair.second] - 1])
+    Row { pair, first: a[pair.first], second: b[pair.second], square }
+  })
+}
+
+fn place(route: Route, number: Int) -> Text {
+  "{number} ({route.points[number - 1].x},{route.points[number - 1].y})"
+}
+
+// Words the numbers at the steps of a walk that a stretch takes in.
+fn worded(steps: [Int], walk: [Int], is_reversed: Bool) -> Text {
+  (from, to) = (steps[0], steps[steps.size - 1])
+  if from == to { return "point {walk[from]}" }
+  if from == 0 and to == walk.size - 1 { return "every point" }
+  if is_reversed {
+    "points {walk[to]} to {walk[from]}"
+  } else {
+    "points {walk[from]} to {walk[to]}"
+  }
+}
+
+// What should be said of the pairings that `compare` picks, a line at a time and with no padding.
+fn described(first: Route, second: Route, found: Match, settings: Settings) -> List<Text> {
+  limit = settings.within.limit()
+  compared = comparison.compare(first, second, settings.rules, found, limit)
+  (ways, table) = (compared.on_leash.alignment, rows_of(compared.on_leash, first, second))
+  var headline = measured(first, second, settings.rules)
+  if ways.second.is_reversed { headline += ", reversed" }
+  if ways.second.start > 0 { headline += ", starting at its point {table[0].second}" }
+  if table[0].first != 1 {
+    headline += ", starting at point {table[0].first} of {first.name}"
+  }
+
+  var lines: List<Text> = [headline]
+  paired = compared.off_leash else compared.on_leash
+  (a, b) = (numbers(first, paired.alignment.first), numbers(second, paired.alignment.second))
+  for run in rows_of(paired, first, second).chunks_by(row => row.square > limit) {
+    widest = run.max_by(row => row.square) else panic("a run has a row")
+    if widest.square <= limit { continue }
+    own = worded(run.map(row => Int(row.pair.second)), b, paired.alignment.second.is_reversed)
+    beside = worded(run.map(row => Int(row.pair.first)), a, false)
+    ends = "from {place(second, widest.second)} to {place(first, widest.first)}"
+    lines.push("departs at {own}, beside {beside} of {first.name}")
+    lines.push("widest gap {model.root(widest.square)}, {ends}")
+  }
+
+  lines.push("{first.name} {second.name} gap")
+  lines + table.map(
+    row => "{place(first, row.first)} {place(second, row.second)} {model.root(row.square)}"
+  )
+}
+
+fn unpadded(text: Str) -> List<Text> {
+  text.lines().filter(line => not line.is_blank()).map(line => line.words().list().join(" "))
+}
+
+test "compare words its verdict, departures and pairs rightly" (
+  a: Trip,
+  b: Trip,
+  rules: Rules,
+  drawn_distance: u8,
+) {
+  (first, second, distance) = (a.route("a"), b.route("b"), Int(drawn_distance % 6))
+  settings = Settings { rules, within: whole(distance), shows_pairs: true }
+  var expected = described(first, second, matching.measure(first, second, rules), settings)
+  is_same = model.distance(first, second, rules) <= distance * distance
+  expected.insert(1, "{if is_same { "The" } else { "Not the" }} same trip within {distance}.")
+  expect unpadded(on_two(first, second, rules, whole(distance))) == expected
+  expect expected[2].starts_with("departs") == not is_same
+}
+
+test "group words each route's departures and pairs rightly" (
+  trips: Trips,
+  rules: Rules,
+  drawn_distance: u8,
+) {
+  routes = List.filled_by(trips.size, index => trips[index].route("r{index}"))
+  settings = Settings { rules, within: whole(drawn_distance % 6), shows_pairs: true }
+  listed = listing.of(routes, rules, settings.within.limit())
+  var expected = List<Text>()
+  for group in listed.groups {
+    for member in group.members {
+      expected += described(
+        routes[group.representative],
+        routes[member.index],
+        member.found,
+        settings,
+      )
+    }
+  }
+
+  for outlier in listed.outliers {
+    nearest = outlier.nearest else return
+    expected += described(routes[nearest.index], routes[outlier.index], nearest.found, settings)
+  }
+
+  entries = on_groups(routes, settings).lines().filter(line => line.starts_with("  "))
+  expect unpadded(entries.join("\n")) == expected
 }
