@@ -224,3 +224,47 @@ test "group words each route's departures and pairs rightly" (
   entries = on_groups(routes, settings).lines().filter(line => line.starts_with("  "))
   expect unpadded(entries.join("\n")) == expected
 }
+
+type Few = Int where 0 <= it <= 12
+
+// A planned route, and how it was driven: `strays` stops in a row are far off course. There are
+// two or more good stops on each side of those, so only one pairing makes sense.
+data Detour { before: Few, strays: Few, after: Few, is_loop: Bool, drive: u8, wobble: u8 }
+
+// This doesn't take the pairing from the program, so it also checks which one is picked.
+test "a planted detour is found at just its points, however the route was driven" (detour: Detour) {
+  (from, to) = (detour.before + 2, detour.before + 2 + detour.strays)
+  var plan = List.filled_by(to + 3 + detour.after, stop => (100 * stop, 7 * stop * stop))
+  var actual = List.filled_by(plan.size, stop => {
+    is_stray = from <= stop <= to
+    (
+      plan[stop].0,
+      plan[stop].1 + if is_stray { 9000 + 500 * stop } else { (detour.wobble + stop) % 3 },
+    )
+  })
+
+  if detour.is_loop {
+    plan.push(plan[0])
+    actual.push(actual[0])
+  }
+
+  drives = model.drives(Route("actual", model.points(actual)), Rules {})
+  drive = Int(detour.drive) % drives.size
+  is_reversed = drive >= drives.size / 2
+  (planned, driven) = (Route("plan", model.points(plan)), Route("van", drives[drive]))
+  in_file = model.points([actual[from], actual[to]]).map(point => {
+    1 + (driven.points.find(point) else panic("a drive has every point"))
+  })
+
+  (low, high) = if is_reversed { (in_file[1], in_file[0]) } else { (in_file[0], in_file[1]) }
+  lines = unpadded(on_two(planned, driven, Rules {}, whole(2)))
+  expect lines[2..5] == [
+    if from == to {
+      "departs at point {low}, beside point {from + 1} of plan"
+    } else {
+      "departs at points {low} to {high}, beside points {from + 1} to {to + 1} of plan"
+    },
+    "widest gap {9000 + 500 * to}, from {place(driven, in_file[1])} to {place(planned, to + 1)}",
+    "plan van gap",
+  ]
+}
