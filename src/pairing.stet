@@ -2,7 +2,7 @@
 import ./frechet
 import ./geometry { Point, Square, squared_gap }
 
-part proofs/pairing
+part proofs/pairing, proofs/tidiest
 
 // A position in each of two lists of points.
 pub data Pair { first: Size, second: Size }
@@ -49,12 +49,36 @@ pub fn Pairing.is_tidier_than(self, other: Cost) -> Bool {
 // No pair may be wider than `leash`, and at most `most_wide` may be wider than `tolerance`.
 pub data Limits { leash: Square, tolerance: Square, most_wide: Int = Int.max_value() }
 
+pub spec fn wide_count(pairs: [Pair], a: [Point], b: [Point], tolerance: Int) -> Int {
+  pairs.count(
+    pair => pair.first < a.size
+      and pair.second < b.size
+      and squared_gap(a[pair.first], b[pair.second]) > tolerance
+  )
+}
+
+pub spec fn Limits.are_kept(self, pairs: [Pair], a: [Point], b: [Point]) -> Bool {
+  is_pairing(pairs, a.size, b.size)
+    and fits(pairs, a, b, @leash)
+    and wide_count(pairs, a, b, @tolerance) <= @most_wide
+}
+
 // Of the pairings within the limits, returns one with the fewest wide pairs, and then the least
 // total gap. Any other could let a long detour excuse drifting apart elsewhere.
 pub fn tidiest(a: [Point], b: [Point], limits: Limits) -> Pairing? {
   require a.size > 0 and b.size > 0
   claim if result is some(found) {
-    is_pairing(found.pairs, a.size, b.size) and fits(found.pairs, a, b, limits.leash)
+    limits.are_kept(found.pairs, a, b)
+      and found.cost.wide_pairs == wide_count(found.pairs, a, b, limits.tolerance)
+  }
+
+  // If any pairing keeps the limits, one is found that has no more wide pairs.
+  claim every other: List<Pair> {
+    if limits.are_kept(other, a, b) {
+      result is some(found) and found.cost.wide_pairs <= wide_count(other, a, b, limits.tolerance)
+    }
+  } by {
+    none_has_fewer(a, b, limits, other, other.size)
   }
 
   (rows, cost) = try cheapest_moves(a, b, limits)
@@ -65,10 +89,10 @@ pub fn tidiest(a: [Point], b: [Point], limits: Limits) -> Pairing? {
     invariant if pairs.size > 0 { is_step(at, pairs[pairs.size - 1]) }
     invariant (pairs.first() else at).first == a.size - 1
     invariant (pairs.first() else at).second == b.size - 1
-
-    if squared_gap(a[at.first], b[at.second]) > limits.leash {
-      panic("every move keeps to the leash")
-    }
+    invariant at.first < a.size and at.second < b.size
+    invariant fewest(a, b, limits, at.first + 1, at.second + 1) is some(rest)
+      and rest + wide_count(pairs, a, b, limits.tolerance) == cost.wide_pairs
+    decreases at.first + at.second
 
     pairs.push(at)
     if at.first == 0 and at.second == 0 { break }
@@ -90,26 +114,64 @@ type Move = both | first | second
 // on. Only the band that the limits allow is kept.
 data Row { from: Size, moves: List<Move> }
 
-fn cheapest_moves(a: [Point], b: [Point], limits: Limits) -> (List<Row>, Cost)? {
-  var rows = List<Row>(), costs = List<Cost?>.filled(b.size, none), from = 0, to = 0
-  for i, point in a {
-    var row = Row { from, moves: [] }, j = from, left: Cost? = none
-    var diagonal: Cost? = if i == 0 { Cost { wide_pairs: 0, total_gap: 0.0 } } else { none }
-    above_to = to
-    while j < b.size and (j <= above_to or left is not none) {
-      (move, before) = cheapest_of(diagonal, costs[j], left)
-      diagonal = costs[j]
-      left = before?.with_gap(squared_gap(point, b[j]), limits)
-      costs[j] = left
-      row.moves.push(move)
-      if left is not none { to = j + 1 } else if j == from { from += 1 }
-      j += 1
-    }
+// The costs of pairing some points of `a` with `b` up to each of its points. Outside `from..to`,
+// they're all none.
+data Band { costs: List<Cost?>, from: Size, to: Size }
 
-    rows.push(row)
+fn cheapest_moves(a: [Point], b: [Point], limits: Limits) -> (List<Row>, Cost)? {
+  require a.size > 0 and b.size > 0
+  claim result?.1.wide_pairs == fewest(a, b, limits, a.size, b.size)
+  claim if result is some((rows, _)) {
+    rows.size == a.size and every i, row in rows { row.leads_back(a, b, limits, i) }
   }
 
-  (rows, try costs[b.size - 1])
+  var rows = List<Row>(), band = Band { costs: List.filled(b.size, none), from: 0, to: 0 }
+  for i in 0..a.size {
+    invariant band.is_for(a, b, limits, i) and rows.size == i
+    invariant every at, row in rows { row.leads_back(a, b, limits, at) }
+
+    rows.push(band.advance(a, b, limits, i))
+  }
+
+  (rows, try band.costs[b.size - 1])
+}
+
+// Takes in the point `a[i]`, and returns the moves that get to it.
+fn Band.advance(edit self, a: [Point], b: [Point], limits: Limits, i: Size) -> Row {
+  require i < a.size and @costs.size == b.size
+  proved require @is_for(a, b, limits, i)
+  claim @is_for(a, b, limits, i + 1) and result.leads_back(a, b, limits, i)
+
+  var row = Row { from: @from, moves: [] }, j = @from, left: Cost? = none
+  var diagonal: Cost? = if i == 0 { Cost { wide_pairs: 0, total_gap: 0.0 } } else { none }
+  (point, above_to) = (a[i], @to)
+  proof stays_out(a, b, limits, i, 0, j)
+  while j < b.size and (j <= above_to or left is not none) {
+    invariant @costs.size == b.size
+      and row.from == old @from
+      and row.from <= @from <= j <= b.size
+      and row.from + row.moves.size == j
+    invariant every k in j..b.size { @costs[k]?.wide_pairs == fewest(a, b, limits, i, k + 1) }
+    invariant every k in 0..j {
+      @costs[k]?.wide_pairs == fewest(a, b, limits, i + 1, k + 1)
+        and (@from <= k < @to or @costs[k] is none)
+    }
+
+    invariant every k in 0..j { row.leads_back_from(a, b, limits, i, k) }
+    invariant diagonal?.wide_pairs == fewest(a, b, limits, i, j)
+    invariant left?.wide_pairs == fewest(a, b, limits, i + 1, j)
+
+    (move, before) = cheapest_of(diagonal, @costs[j], left)
+    diagonal = @costs[j]
+    left = before?.with_gap(squared_gap(point, b[j]), limits)
+    @costs[j] = left
+    row.moves.push(move)
+    if left is not none { @to = j + 1 } else if j == @from { @from += 1 }
+    j += 1
+  }
+
+  proof stays_out(a, b, limits, i, j, b.size)
+  row
 }
 
 fn cheapest_of(both: Cost?, first: Cost?, second: Cost?) -> (Move, Cost?) {
