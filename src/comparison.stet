@@ -4,6 +4,8 @@ import ./matching { Alignment, Match, Rules }
 import ./pairing { Cost, Limits, Pair }
 import ./route { Route }
 
+part proofs/comparison
+
 // A pairing of two routes. Its pairs count steps of the two walks that `alignment` gives.
 pub data Paired { alignment: Alignment, pairs: List<Pair>, cost: Cost }
 
@@ -43,19 +45,16 @@ pub fn compare(
     paired.fits(first, second, max_square) and paired.alignment.suits(first, second, rules)
   }
 
-  // One long detour can make many alignments tie for the distance, even those that go the wrong way
-  // round, so the one that was found may not be the one that was driven.
-  var alignments = likely_alignments(first, second, rules, tolerance)
-  alignments.push_unique(found.alignment)
-  alignments.sort_by(alignment => alignment.second.is_reversed)  // A tie goes to the forward one.
-
+  var alignments = alignments_to_try(first, second, rules, found.alignment, tolerance)
   square = found.square
   tight = Limits { leash: square, tolerance }
-  on_leash = tidiest(first, second, alignments, tight) else panic("the match fits its own leash")
+  proof match_keeps_its_leash(first, second, rules, found, tight)
+  on_leash = surely_tidiest(first, second, alignments, tight)
   if square <= tolerance { return Comparison { square, on_leash, off_leash: none } }
 
   loose = Limits { leash: max_square, tolerance, most_wide: on_leash.cost.wide_pairs }
-  off_leash = tidiest(first, second, alignments, loose) else panic("a longer leash loses nothing")
+  proof longer_leash_loses_nothing(first, second, on_leash, tight, loose)
+  off_leash = surely_tidiest(first, second, alignments, loose)
   is_reversed = off_leash.alignment.second.is_reversed
   if on_leash.alignment.second.is_reversed == is_reversed {
     return Comparison { square, on_leash, off_leash }
@@ -70,10 +69,42 @@ pub fn compare(
   }
 }
 
+// One long detour can make many alignments tie for the distance, even those that go the wrong way
+// round, so the one that was found may not be the one that was driven.
+fn alignments_to_try(
+  first: Route,
+  second: Route,
+  rules: Rules,
+  found: Alignment,
+  tolerance: Square,
+) -> List<Alignment> {
+  proved require found.suits(first, second, rules)
+  claim result.has(found) and every alignment in result { alignment.suits(first, second, rules) }
+
+  var alignments = likely_alignments(first, second, rules, tolerance)
+  alignments.push_unique(found)
+  alignments.sort_by(alignment => alignment.second.is_reversed)  // A tie goes to the forward one.
+  alignments
+}
+
+// Like `tidiest`, where one of the alignments is known to have a pairing.
+fn surely_tidiest(first: Route, second: Route, alignments: [Alignment], limits: Limits) -> Paired {
+  proved require every alignment in alignments { alignment.is_in_range(first, second) }
+  proved require any alignment in alignments { can_keep(alignment, first, second, limits) }
+  claim alignments.has(result.alignment) and result.is_counted(first, second, limits)
+
+  best = tidiest(first, second, alignments, limits)
+  prove best is not none  // So this can't stop the program.
+  best else never
+}
+
 // The tidiest pairing that's within the limits, in any of the alignments. A tie goes to the first.
 fn tidiest(first: Route, second: Route, alignments: [Alignment], limits: Limits) -> Paired? {
+  proved require every alignment in alignments { alignment.is_in_range(first, second) }
   claim if result is some(paired) {
-    paired.fits(first, second, limits.leash) and alignments.has(paired.alignment)
+    alignments.has(paired.alignment) and paired.is_counted(first, second, limits)
+  } else {
+    every alignment in alignments { not can_keep(alignment, first, second, limits) }
   }
 
   var best: Paired? = none

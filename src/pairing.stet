@@ -72,6 +72,8 @@ pub fn tidiest(a: [Point], b: [Point], limits: Limits) -> Pairing? {
       and found.cost.wide_pairs == wide_count(found.pairs, a, b, limits.tolerance)
   }
 
+  claim (result is not none) == limits.can_be_kept(a, b)
+
   // If any pairing keeps the limits, one is found that has no more wide pairs.
   claim every other: List<Pair> {
     if limits.are_kept(other, a, b) {

@@ -81,3 +81,28 @@ proof fn none_has_fewer(a: [Point], b: [Point], limits: Limits, pairs: [Pair], s
 
   if size > 1 { none_has_fewer(a, b, limits, pairs, size - 1) }
 }
+
+// Whether some pairing keeps the limits.
+pub spec fn Limits.can_be_kept(self, a: [Point], b: [Point]) -> Bool {
+  fewest(a, b, self, a.size, b.size) is not none
+}
+
+pub proof fn is_kept_by(a: [Point], b: [Point], limits: Limits, pairs: [Pair]) {
+  require limits.are_kept(pairs, a, b)
+  claim limits.can_be_kept(a, b)
+
+  none_has_fewer(a, b, limits, pairs, pairs.size)
+}
+
+// A leash that's as long as the distance can be kept, if any number of pairs may be wide.
+pub proof fn is_long_enough(a: [Point], b: [Point], limits: Limits, i: Int, j: Int) {
+  require 0 <= i <= a.size and 0 <= j <= b.size and limits.most_wide >= i + j
+  decreases i + j
+  claim if frechet.leash(a, b, i, j) <= limits.leash { fewest(a, b, limits, i, j) is not none }
+
+  if i > 0 and j > 0 {
+    is_long_enough(a, b, limits, i - 1, j - 1)
+    is_long_enough(a, b, limits, i - 1, j)
+    is_long_enough(a, b, limits, i, j - 1)
+  }
+}
