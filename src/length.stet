@@ -44,6 +44,13 @@ pub fn Length.limit(self) -> Square {
 pub fn Length.root_of(square: Square) -> Length {
   claim result.covers(square)
 
+  // It's rounded up by less than a thousandth.
+  claim every other: Length {
+    if other.covers(square) {
+      (other.whole, other.thousandths) >= (result.whole, result.thousandths)
+    }
+  }
+
   whole = least(3 * max_coordinate, n => Length { whole: n, thousandths: 999 }.limit() >= square)
   Length { whole, thousandths: least(999, n => Length { whole, thousandths: n }.limit() >= square) }
 }
