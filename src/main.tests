@@ -212,6 +212,44 @@ test "each mistake has its message and exit code" with scenarios {
   })
 }
 
+test "a mistake anywhere in the file is named, and nothing else is printed" with scenarios {
+  (line, message) = each(
+    ("0,0 1,1", `expected a name, a colon and points, as in "monday: 0,0 10,5"`),
+    ("b\tc: 0,0", "the name has a control character in it"),
+    ("a: 1,1", "line 1 already has a route with this name"),
+    ("b:", "the route has no points"),
+  )
+
+  with_tool(() => {
+    expect run_command(each("group - -w 1", "compare - a a"), input: "a: 0,0\n\n{line}\n")
+      == refused(1, "line 3: {message}")
+  })
+}
+
+test "names that differ only in case are different routes" with scenarios {
+  with_tool(() => {
+    expect run_command("compare - a A", input: "A: 3,4\na: 0,0").stdout.lines()[0]
+      == "A: 5 (squared 25) from a"
+  })
+}
+
+test "routes at opposite corners of the plane are measured exactly" with scenarios {
+  far = "1000000000000000000"
+  with_tool(() => {
+    result = run_command("compare - a b", input: "a: -{far},-{far}\nb: {far},{far}")
+    expect result.stdout.lines()[0]
+      == "b: 2828427124746190097.604 (squared 8{"0".repeat(36)}) from a"
+  })
+}
+
+test "a gap that a float would round to the distance is still over it" with scenarios {
+  routes = "a: 0,0\nexact: 1000000000000000000,0\nover: -1000000000000000000,1"
+  with_tool(() => {
+    expect run_command("group - -w 1000000000000000000", input: routes).stdout.lines()[0]
+      == "3 routes within 1000000000000000000: 1 group, 1 outlier"
+  })
+}
+
 test "a reader that goes away ends the tool with 141" with scenarios {
   with_tool(() => {
     process = start_command("compare week mon tue")

@@ -16,3 +16,16 @@ code=0
 "$PROGRAM" compare missing a b 2> err || code=$?
 test "$code" = 2
 grep -qF 'no such file or folder' err
+
+code=0
+printf 'a: 0,0\n\377: 0,0\n' | "$PROGRAM" group - --within 1 2> err || code=$?
+test "$code" = 1
+grep -qF "line 2: the line isn't UTF-8" err
+
+# Output that can't be written isn't lost silently.
+if test -c /dev/full; then
+  code=0
+  "$PROGRAM" compare routes a b > /dev/full 2> err || code=$?
+  test "$code" = 3
+  grep -qF 'the output is incomplete' err
+fi
