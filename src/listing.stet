@@ -115,8 +115,6 @@ fn groups_and_rest(roles: [Role]) -> (List<Group>, List<Size>) {
     }
 
     invariant every group in groups { group.representative < index }
-    invariant every at in alone { at < index }
-    invariant is_in_file_order(groups.map(group => group.representative), index)
 
     if role is :member(_) { continue }
     members = grouping.members(roles, index)

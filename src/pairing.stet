@@ -91,7 +91,6 @@ pub fn tidiest(a: [Point], b: [Point], limits: Limits) -> Pairing? {
     invariant if pairs.size > 0 { is_step(at, pairs[pairs.size - 1]) }
     invariant (pairs.first() else at).first == a.size - 1
     invariant (pairs.first() else at).second == b.size - 1
-    invariant at.first < a.size and at.second < b.size
     invariant fewest(a, b, limits, at.first + 1, at.second + 1) is some(rest)
       and rest + wide_count(pairs, a, b, limits.tolerance) == cost.wide_pairs
     decreases at.first + at.second
@@ -129,8 +128,9 @@ fn cheapest_moves(a: [Point], b: [Point], limits: Limits) -> (List<Row>, Cost)? 
 
   var rows = List<Row>(), band = Band { costs: List.filled(b.size, none), from: 0, to: 0 }
   for i in 0..a.size {
-    invariant band.is_for(a, b, limits, i) and rows.size == i
-    invariant every at, row in rows { row.leads_back(a, b, limits, at) }
+    // The band is for the rows so far, and each of those has the moves that lead back from it.
+    invariant band.is_for(a, b, limits, i)
+      and every at, row in rows { row.leads_back(a, b, limits, at) }
 
     rows.push(band.advance(a, b, limits, i))
   }

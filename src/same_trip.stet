@@ -36,7 +36,7 @@ pub proof fn in_either_order(first: Route, second: Route, rules: Rules) {
   claim distance(first, second, rules) == distance(second, first, rules)
 
   is_no_closer_swapped(first, second, rules)
-  is_no_closer_swapped(second, first, rules)
+  is_no_closer_swapped(second, first, rules)  // So neither is less than the other.
 }
 
 // Nothing else brings routes closer: with no start to move, they're walked from end to end.

@@ -6,11 +6,12 @@ pub proof fn no_walks_are_closer(first: Route, second: Route, rules: Rules, one:
   require rules.allows(first, one) and rules.allows(second, other)
   claim distance(first, second, rules) <= frechet.distance(first.walked(one), second.walked(other))
 
+  // If the first goes backward, turning both round leaves only the starts to deal with.
   if one.is_reversed {
     frechet.reversing_both(first.walked(one), second.walked(other))
     no_start_is_closer(first, second, rules, first.opposite(one), second.opposite(other))
   } else {
-    no_start_is_closer(first, second, rules, one, other)
+    no_start_is_closer(first, second, rules, one, other)  // There's nothing to turn.
   }
 }
 
@@ -26,7 +27,6 @@ proof fn no_start_is_closer(first: Route, second: Route, rules: Rules, one: Way,
   } else {
     // Both are loops, so both starts can go on until the first is back at its own.
     steps = first.start_count() - one.start
-    prove first.further(one, steps) == Way {}
     moved = second.further(other, frechet.matching_start(a, b, steps))
     is_tried(first, second, rules, other.is_reversed, moved.start)
   }
