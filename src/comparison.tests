@@ -26,6 +26,23 @@ test "a loop that passes its start twice is paired from the right pass" {
   expect compared(eight, driven, 4).alignment.second == Way { start: 3 }
 }
 
+test "the right pass needn't be the one that comes closest to the start" {
+  eight = [(0, 0), (9, 9), (12, 0), (9, -9), (0, 1), (-9, 9), (-12, 0), (-9, -9), (0, 0)]
+  driven = [
+    (0, 0),
+    (-9, 9),
+    (-12, 0),
+    (-9, -9),
+    (0, 1),
+    (9, 9),
+    (12, 0),
+    (-900, 0),
+    (9, -9),
+    (0, 0),
+  ]
+  expect compared(eight, driven, 4).alignment.second == Way { start: 4 }
+}
+
 test "a route that's the same both ways isn't called reversed" {
   there_and_back = [(0, 0), (5, 0), (9, 0), (5, 0), (0, 0)]
   expect compared(there_and_back, there_and_back, 0).alignment
@@ -60,6 +77,14 @@ fn is_called_reversed(first: Route, second: Route, rules: Rules, tolerance: Squa
 test "the order in which gaps are added up doesn't break a tie between the directions" {
   crossing = [(3, -1), (1, 1), (2, 3)]
   expect not compared([(-2, 2)], crossing, 4).alignment.second.is_reversed
+}
+
+test "a tie goes to the forward direction, even from a start that wasn't a likely one" {
+  expect not compared(
+    [(1, 2), (0, 1), (0, 2), (1, 2)],
+    [(0, 2), (2, 2)],
+    1,
+  ).alignment.second.is_reversed
 }
 
 test "nothing is called the reverse of a there-and-back route, whichever end is nearer its start" {

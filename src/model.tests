@@ -36,6 +36,17 @@ pub fn fewest_wide_pairs(a: [Point], b: [Point], limit: Int, tolerance: Int) -> 
   here + try rests.min()
 }
 
+// The least total gap in any pairing that fits `limit`.
+pub fn least_total_gap(a: [Point], b: [Point], limit: Int) -> F64? {
+  if gap(a[0], b[0]) > limit { return none }
+  here = F64(gap(a[0], b[0])).sqrt()
+  if a.size == 1 and b.size == 1 { return here }
+  rests = [(1, 0), (0, 1), (1, 1)]
+    .filter(((i, j)) => i < a.size and j < b.size)
+    .filter_map(((i, j)) => least_total_gap(a[i..], b[j..], limit))
+  here + try rests.min_by(rest => rest)
+}
+
 // Generated points seldom close a loop by themselves.
 pub data Trip { stops: Stops, is_closed: Bool }
 

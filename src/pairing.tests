@@ -36,3 +36,20 @@ test "with no leash, the limit on wide pairs is exact" (
   expect tidiest(a, b, limits)?.cost.wide_pairs == fewest
   expect tidiest(a, b, Limits { ..limits, most_wide: fewest - 1 }) is none
 }
+
+test "with no wide pairs, a pairing has the model's least total gap" (
+  first: Sketch,
+  second: Sketch,
+) {
+  (a, b) = (drawn(first), drawn(second))
+  leash = model.leash(a, b)
+  pairs = tidiest(a, b, Limits { leash, tolerance: leash })?.pairs else panic("the leash is enough")
+  var total = 0.0
+  for pair in pairs {
+    total += F64(model.gap(a[pair.first], b[pair.second])).sqrt()
+  }
+
+  // The model adds up the gaps from the other end, so it may round differently.
+  least = model.least_total_gap(a, b, leash) else panic("the leash is enough")
+  expect (total - least).abs() < 1e-12
+}
