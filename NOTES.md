@@ -30,13 +30,14 @@ SPEC.md leaves these open. Each has the answer that the program takes for now.
 - A route joins the nearest representative, even one that comes later in the file. A tie goes to the
   earlier one.
 - An outlier is shown against the nearest representative that has members. If no trip is repeated,
-  it's shown against the nearest other route.
+  it's shown against the nearest other route. A tie goes to the earlier one.
 - Groups, members and outliers are listed in the file's order.
 - Points are numbered from 1 as the file has them. A loop's last point is its point 1 again, and a
   stretch of a loop such as "points 7 to 2" runs on through point 1.
 - A departure that spans the place where the walk of a loop begins is listed as two stretches.
 - Of the pairings on the shortest leash, the one printed has few pairs over the chosen distance,
-  and then a small total gap. If both directions are as good, the route isn't called reversed.
+  and then a small total gap. If both directions are as good, the route isn't called reversed. So
+  it never is if either route has the same points both ways, as a there-and-back trip does.
 - Names are case-sensitive and can't repeat. They may have spaces and colons, but no control
   characters. Blank lines and lines that begin with # are skipped.
 - The first mistake in a file stops the run, and nothing is printed but the error. A file with no
