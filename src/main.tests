@@ -257,3 +257,16 @@ test "a reader that goes away ends the tool with 141" with scenarios {
     expect process.wait_for_exit(1m) == 141
   })
 }
+
+test "a detour at a loop's start isn't blamed on the next point" with scenarios {
+  routes = """
+    plan: 100,0 200,0 200,100 100,100 0,100 0,0 100,0
+    van: 200,0 200,100 100,100 0,100 0,0 100,-900 200,0
+    """
+  with_tool(() => {
+    lines = run_command("compare - plan van -w 10", input: routes).stdout.lines()
+    expect lines[0] == "van: 900 (squared 810000) from plan, starting at its point 6"
+    expect Set.of(lines.filter(line => line.contains("departs")))
+      == Set.of(["  departs at point 6, beside point 1 of plan"])
+  })
+}
