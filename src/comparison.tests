@@ -69,6 +69,44 @@ test "the pairs follow a walk that the rules allow, and their widest gap is the 
     == model.distance(first, second, rules)
 }
 
+fn wide_pairs(paired: Paired, first: Route, second: Route, tolerance: Int) -> Int {
+  (a, b) = (first.walk(paired.alignment.first), second.walk(paired.alignment.second))
+  paired.pairs.count(pair => model.gap(a[pair.first], b[pair.second]) > tolerance)
+    - model.wide_repeats(a, b, tolerance)
+}
+
+test "no direction or start would have fewer pairs depart" (
+  a: Trip,
+  b: Trip,
+  rules: Rules,
+  drawn_tolerance: u8,
+) {
+  (first, second, tolerance) = (a.route(), b.route(), drawn_tolerance % 32)
+  comparison = compare(first, second, rules, matching.measure(first, second, rules), tolerance)
+  expect wide_pairs(comparison.off_leash else comparison.on_leash, first, second, tolerance)
+    == model.fewest_in_any_drive(first, second, rules, Int.max_value(), tolerance)
+}
+
+test "no start in its direction would give the printed pairing fewer wide pairs" (
+  a: Trip,
+  b: Trip,
+  rules: Rules,
+  drawn_tolerance: u8,
+) {
+  (first, second, tolerance) = (a.route(), b.route(), drawn_tolerance % 32)
+  printed =
+    compare(first, second, rules, matching.measure(first, second, rules), tolerance).on_leash
+  walked = Route("walked", second.walk(printed.alignment.second))
+  leash = model.distance(first, second, rules)
+  expect wide_pairs(printed, first, second, tolerance) == model.fewest_in_any_drive(
+    first,
+    walked,
+    Rules { ..rules, may_reverse: false },
+    leash,
+    tolerance,
+  )
+}
+
 fn is_called_reversed(first: Route, second: Route, rules: Rules, tolerance: Square) -> Bool {
   found = matching.measure(first, second, rules)
   compare(first, second, rules, found, tolerance).on_leash.alignment.second.is_reversed

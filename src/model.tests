@@ -78,6 +78,30 @@ pub fn distance(first: Route, second: Route, rules: Rules) -> Int {
   leashes.min() else panic("a route can always be driven as it's written")
 }
 
+// The fewest wide pairs in any drives of the two. Two loops end on the pair that they began with,
+// which counts once.
+pub fn fewest_in_any_drive(
+  first: Route,
+  second: Route,
+  rules: Rules,
+  limit: Int,
+  tolerance: Int,
+) -> Int? {
+  drives(first, Rules { ..rules, may_reverse: false })
+    .flat_map(a => {
+      drives(second, rules).filter_map(b => {
+        (try fewest_wide_pairs(a, b, limit, tolerance)) - wide_repeats(a, b, tolerance)
+      })
+    })
+    .min()
+}
+
+// 1 if the walks are both loops, and the pair that they begin and end with is wide.
+pub fn wide_repeats(a: [Point], b: [Point], tolerance: Int) -> Int {
+  are_loops = a.size > 1 and b.size > 1 and a.first() == a.last() and b.first() == b.last()
+  if are_loops and gap(a[0], b[0]) > tolerance { 1 } else { 0 }
+}
+
 // For each route, the nearest of those that aren't within the limit of an earlier such one.
 pub fn representatives(routes: [Route], rules: Rules, limit: Int) -> List<Int> {
   var chosen = List<Int>()

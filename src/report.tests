@@ -268,3 +268,37 @@ test "a planted detour is found at just its points, however the route was driven
     "plan van gap",
   ]
 }
+
+// The block is so narrow that a stray stop is often nearer some other stop than its own.
+test "only the stray stops of a loop depart, wherever the plan and the van set off" (
+  length: Few,
+  strays: Few,
+  drives: (u8, u8),
+) {
+  side = List.filled_by(length + 3, stop => 100 * stop)
+  plan = side.map(x => (x, 0)) + side.reversed().map(x => (x, 100))
+  count = 1 + strays % (side.size - 1)
+  actual =
+    List.filled_by(plan.size, stop => if stop < count { (side[stop], -900) } else { plan[stop] })
+  (planned, driven) = (drive_round("plan", plan, drives.0), drive_round("van", actual, drives.1))
+
+  var named = Set<Int>()
+  for line in on_two(planned, driven, Rules {}, whole(10)).lines() {
+    if not line.contains("departs") { continue }
+    ends = line.cut(',').0.words().filter_map(word => word.to_int())
+    var number = ends[0]
+    named.add(number)
+    while number != ends[ends.size - 1] {
+      number = number % plan.size + 1
+      named.add(number)
+    }
+  }
+
+  numbers = List.filled_by(plan.size, index => index + 1)
+  expect named == Set.of(numbers.filter(number => driven.points[number - 1].y < 0))
+}
+
+fn drive_round(name: Str, stops: [(Int, Int)], drive: Int) -> Route {
+  drives = model.drives(Route(name, model.points(stops + [stops[0]])), Rules {})
+  Route(name, drives[drive % drives.size])
+}
