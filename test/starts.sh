@@ -21,3 +21,45 @@ awk 'BEGIN {
 }' > depot
 timeout 30 "$PROGRAM" compare depot mon tue --within 10 > out
 grep -qxF '  departs at point 3501, beside point 3501 of mon' out
+
+# A shuttle does 400 laps, and strays on one of them. The other day's stray is on another lap.
+awk 'BEGIN {
+  for (route = 0; route < 2; route++) {
+    printf route ? "tue:" : "mon:"
+    for (i = 0; i <= 4000; i++) {
+      angle = i % 10 * 6.283185307 / 10
+      if (i == (route ? 3005 : 1005)) printf " %d,0", route ? -9000 : -5000
+      else printf " %d,%d", 1000 * cos(angle), 1000 * sin(angle)
+    }
+    print ""
+  }
+}' > laps
+timeout 30 "$PROGRAM" compare laps mon tue --within 10 > out
+test "$(grep departs out)" = '  departs at point 3006, beside point 1006 of mon'
+
+# Two vans that never leave their depots, which are far apart, so every start is about as bad.
+awk 'BEGIN {
+  seed = 1
+  for (route = 0; route < 2; route++) {
+    printf route ? "east: 9000,0" : "west: 0,0"
+    for (i = 1; i < 2000; i++) {
+      seed = (seed * 16807) % 2147483647
+      printf " %d,%d", 9000 * route + seed % 21, int(seed / 21) % 21
+    }
+    print route ? " 9000,0" : " 0,0"
+  }
+}' > apart
+timeout 30 "$PROGRAM" compare apart west east --within 10 > out
+test "$(grep departs out)" = '  departs at every point, beside every point of west'
+
+# A plan of a few stops that doesn't close, and a loop of 100,000 points that's nowhere near it.
+awk 'BEGIN {
+  printf "plan: 0,0 500,0 500,500 0,500 0,90\nvan:"
+  for (i = 0; i <= 100000; i++) {
+    angle = i % 100000 * 6.283185307 / 100000
+    printf " %d,%d", 900000 + 100000 * cos(angle), 100000 * sin(angle)
+  }
+  print ""
+}' > sparse
+timeout 30 "$PROGRAM" compare sparse plan van --within 10 > out
+test "$(grep departs out)" = '  departs at every point, beside every point of plan'
