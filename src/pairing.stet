@@ -38,6 +38,10 @@ pub fn Cost.is_below(self, other: Cost) -> Bool {
   @wide_pairs < other.wide_pairs
 }
 
+pub fn Cost.plus(self, other: Cost) -> Cost {
+  Cost { wide_pairs: @wide_pairs + other.wide_pairs, total_gap: @total_gap + other.total_gap }
+}
+
 pub data Pairing { pairs: List<Pair>, cost: Cost }
 
 // The same gaps can round to another total if they're added in another order, which is still a tie.
@@ -109,11 +113,11 @@ pub fn tidiest(a: [Point], b: [Point], limits: Limits) -> Pairing? {
 }
 
 // Which walkers moved to get to a pair.
-type Move = both | first | second
+pub type Move = both | first | second
 
 // The last move of the cheapest way to pair one point of `a` with `b[from]`, `b[from + 1]` and so
 // on. Only the band that the limits allow is kept.
-data Row { from: Size, moves: List<Move> }
+pub data Row { from: Size, moves: List<Move> }
 
 // The costs of pairing some points of `a` with `b` up to each of its points. Outside `from..to`,
 // they're all none.
@@ -176,7 +180,7 @@ fn Band.advance(edit self, a: [Point], b: [Point], limits: Limits, i: Size) -> R
   row
 }
 
-fn cheapest_of(both: Cost?, first: Cost?, second: Cost?) -> (Move, Cost?) {
+pub fn cheapest_of(both: Cost?, first: Cost?, second: Cost?) -> (Move, Cost?) {
   best = if is_cheaper(first, both) { (Move.first, first) } else { (Move.both, both) }
   if is_cheaper(second, best.1) { (Move.second, second) } else { best }
 }
