@@ -2,7 +2,7 @@
 // from another start.
 import ./bounds
 import ./frechet
-import ./geometry { Square, max_square }
+import ./geometry { Point, Square, max_square }
 import ./route { Route, Way }
 import ./starts
 
@@ -38,6 +38,22 @@ pub fn Rules.alignment(self, second: Route, is_reversed: Bool, start: Size) -> A
 // How many starts `alignment` can be given.
 pub fn Rules.starts_to_try(self, first: Route, second: Route) -> Size {
   @start_count(if @start_count(second) > 1 { second } else { first })
+}
+
+// The walk of the route whose start stays put, and a track of the other. Each of the other's walks
+// is as many of the track's points in a row as the last value says.
+pub inline fn Rules.guide_and_track(
+  self,
+  first: Route,
+  second: Route,
+  is_reversed: Bool,
+) -> (List<Point>, List<Point>, Size) {
+  count = @starts_to_try(first, second)
+  if @start_count(second) > 1 {
+    (first.walk(Way {}), second.track(is_reversed, count), second.points.size)
+  } else {
+    (second.walk(Way { is_reversed }), first.track(false, count), first.points.size)
+  }
 }
 
 pub spec fn Alignment.is_in_range(self, first: Route, second: Route) -> Bool {
@@ -166,12 +182,7 @@ fn in_direction(
   }
 
   count = rules.starts_to_try(first, second)
-  (guide, track, size) = if rules.start_count(second) > 1 {
-    (first.walk(Way {}), second.track(is_reversed, count), second.points.size)
-  } else {
-    (second.walk(Way { is_reversed }), first.track(false, count), first.points.size)
-  }
-
+  (guide, track, size) = rules.guide_and_track(first, second, is_reversed)
   prove every start in 0..count {
     starts.distance_from(guide, track, size, start)
       == from_start(first, second, rules, is_reversed, start)

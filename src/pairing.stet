@@ -42,6 +42,10 @@ pub fn Cost.plus(self, other: Cost) -> Cost {
   Cost { wide_pairs: @wide_pairs + other.wide_pairs, total_gap: @total_gap + other.total_gap }
 }
 
+pub fn Cost.minus(self, other: Cost) -> Cost {
+  Cost { wide_pairs: @wide_pairs - other.wide_pairs, total_gap: @total_gap - other.total_gap }
+}
+
 pub data Pairing { pairs: List<Pair>, cost: Cost }
 
 // The same gaps can round to another total if they're added in another order, which is still a tie.

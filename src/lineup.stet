@@ -1,0 +1,176 @@
+// Finds the direction and start in which two routes pair up most tidily.
+//
+// Pairing them from every start would take cubic time. But the cheapest paths from two starts never
+// need to cross, so the path from a middle start splits the grid between the starts on either side
+// of it (Maes, "On a cyclic string-to-string correction problem", 1990).
+import ./grid { Grid, Lane }
+import ./matching { Alignment, Rules }
+import ./pairing { Cost, Limits }
+import ./route { Route }
+
+// The alignment whose pairing has the fewest wide pairs and then the least total gap, if any keeps
+// the limits. A tie goes to the forward direction, and then to the earlier start. Two loops end on
+// the pair that they began with, which counts once, so that it doesn't matter where they begin.
+pub fn best(
+  first: Route,
+  second: Route,
+  rules: Rules,
+  directions: [Bool],
+  limits: Limits,
+) -> Alignment? {
+  most_pairs = first.points.size + second.points.size
+  bounded = Limits { ..limits, most_wide: min(limits.most_wide, most_pairs) }
+  courses = directions.map(is_reversed => Course(first, second, rules, is_reversed, bounded))
+  floors = courses.map(course => course.floors())
+  var search = Search { most_wide: bounded.most_wide, most_pairs }
+
+  // The more promising direction goes first, since what it finds often rules out all of the other.
+  var order = List.filled_by(courses.size, at => at)
+  order.sort_by(at => floors[at].map(floor => floor.cost.wide_pairs).min() else Int.max_value())
+  for at in order { search.try_all(courses[at], floors[at]) }
+
+  choice = try search.best
+  rules.alignment(second, choice.is_reversed, choice.start)
+}
+
+// A direction and a start, with its cost or a floor under that.
+data Choice { is_reversed: Bool, start: Size, cost: Cost }
+
+// The walks in one direction. Each takes in `size` columns of the grid, from its start on.
+type Course { grid: Grid, size: Size, is_reversed: Bool, are_loops: Bool }
+
+fn Course.new(
+  first: Route,
+  second: Route,
+  rules: Rules,
+  is_reversed: Bool,
+  limits: Limits,
+) -> Course {
+  (guide, track, size) = rules.guide_and_track(first, second, is_reversed)
+  are_loops = first.is_loop() and second.is_loop()
+  Course { grid: Grid { guide, track, limits }, size, is_reversed, are_loops }
+}
+
+fn Course.start_count(self) -> Size { @grid.track.size - @size + 1 }
+
+// The same lane in every row.
+fn Course.straight(self, from: Size, to: Size) -> List<Lane> {
+  List.filled(@grid.guide.size, Lane { from, to })
+}
+
+fn Course.choice(self, start: Size, path: Cost) -> Choice {
+  cost = if @are_loops { path.minus(@grid.price(0, start)) } else { path }
+  Choice { is_reversed: @is_reversed, start, cost }
+}
+
+// How many wide pairs a path may have, with any pair that it repeats.
+fn Course.budget(self, most_wide: Int) -> Int {
+  most_wide + if @are_loops { 1 } else { 0 }
+}
+
+// The starts that might keep the limits. Each has the cost of getting to its end from any start in
+// its half. The halves are apart since the first and last starts are neighbors on the loop, and a
+// sweep that had both would span the whole grid.
+fn Course.floors(self) -> List<Choice> {
+  (count, budget) = (@start_count(), @budget(@grid.limits.most_wide))
+  var floors = List<Choice>()
+  for half in [Lane { from: 0, to: count / 2 }, Lane { from: count / 2, to: count }] {
+    if half.from == half.to { continue }
+    ends = @grid.costs_after(0, half, @straight(half.from, half.to + @size - 1), budget)
+    for start in half.from..half.to {
+      if ends.at(start + @size - 1) is some(cost) { floors.push(@choice(start, cost)) }
+    }
+  }
+
+  floors
+}
+
+// The cheapest path from a start, however dear. A low budget is quicker, so it's raised by steps.
+fn Course.trail(self, start: Size, corridor: [Lane], most_wide: Int) -> grid.Trail {
+  var budget = 2 * most_wide + 2
+  loop {
+    found = @grid.trail(Lane { from: start, to: start + @size }, corridor, budget)
+    if take found is some(trail) { return trail }
+    budget *= 4
+  }
+}
+
+// `most_wide` falls to that of the best choice so far.
+type Search { most_wide: Int, most_pairs: Int, best: Choice? = none }
+
+fn Search.would_take(self, choice: Choice) -> Bool {
+  if choice.cost.wide_pairs > @most_wide { return false }
+  best = @best else return true
+  if choice.cost.wide_pairs < best.cost.wide_pairs { return true }
+
+  // The same gaps can round to another total if they're added in another order, which is a tie.
+  rounding = 2.0 * best.cost.total_gap * F64(@most_pairs) * F64.epsilon()
+  saving = best.cost.total_gap - choice.cost.total_gap
+  if saving.abs() > rounding { return saving > 0.0 }
+  (choice.is_reversed, choice.start) < (best.is_reversed, best.start)
+}
+
+fn Search.offer(edit self, choice: Choice) {
+  if @would_take(choice) { (@best, @most_wide) = (choice, choice.cost.wide_pairs) }
+}
+
+fn Search.try_all(edit self, course: Course, floors: [Choice]) {
+  // A lone start's floor is its cost.
+  if course.start_count() == 1 {
+    for floor in floors { @offer(floor) }
+    return
+  }
+
+  hopeful = floors.filter(floor => @would_take(floor))
+  lowest = hopeful.find_min_by(floor => (floor.cost.wide_pairs, floor.cost.total_gap)) else return
+  end = course.grid.track.size
+  @split_at(course, hopeful, lowest, course.straight(0, 0), course.straight(end, end))
+}
+
+// Tries starts whose paths lie between the paths `left` and `right`.
+fn Search.try_between(edit self, course: Course, floors: [Choice], left: [Lane], right: [Lane]) {
+  hopeful = floors.filter(floor => @would_take(floor))
+  if hopeful.is_empty() { return }
+  (row, column) =
+    meeting(left, right) else return @split_at(course, hopeful, hopeful.size / 2, left, right)
+
+  // Where the two meet, so do all the paths between them, so two sweeps price them all.
+  (corridor, budget) = (between(left, right), course.budget(@most_wide))
+  before = course.grid.costs_before(row, column, corridor, budget)
+  after = course.grid.costs_after(row, Lane { from: column, to: column + 1 }, corridor, budget)
+  for floor in hopeful {
+    there = before.at(floor.start) else continue
+    onward = after.at(floor.start + course.size - 1) else continue
+    @offer(course.choice(floor.start, there.plus(onward).minus(course.grid.price(row, column))))
+  }
+}
+
+// Tries the start `floors[at]`, and then those on each side of its path.
+fn Search.split_at(
+  edit self,
+  course: Course,
+  floors: [Choice],
+  at: Size,
+  left: [Lane],
+  right: [Lane],
+) {
+  start = floors[at].start
+  trail = course.trail(start, between(left, right), @most_wide)
+  @offer(course.choice(start, trail.cost))
+  @try_between(course, floors[..at], left, trail.lanes)
+  @try_between(course, floors[at + 1..], trail.lanes, right)
+}
+
+fn between(left: [Lane], right: [Lane]) -> List<Lane> {
+  List.filled_by(left.size, row => Lane { from: left[row].from, to: right[row].to })
+}
+
+// The row and column of a cell that two paths share.
+fn meeting(left: [Lane], right: [Lane]) -> (Size, Size)? {
+  for row, lane in left {
+    column = max(lane.from, right[row].from)
+    if column < min(lane.to, right[row].to) { return (row, column) }
+  }
+
+  none
+}

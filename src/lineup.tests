@@ -1,0 +1,51 @@
+import ./geometry { squared_gap }
+import ./model { Near, points }
+
+// Long enough for the starts to be split several times over.
+data Tour { stops: Stops, is_closed: Bool }
+
+type Stops = List<(Near, Near)> where 1 <= it.size <= 24
+
+fn Tour.route(self) -> Route {
+  var all = points(@stops.map(((x, y)) => (Int(x), Int(y))))
+  if @is_closed { all.push(all[0]) }
+  Route("tour", all)
+}
+
+fn cost_in(alignment: Alignment, first: Route, second: Route, limits: Limits) -> Cost? {
+  (a, b) = (first.walk(alignment.first), second.walk(alignment.second))
+  whole = try pairing.tidiest(a, b, Limits { ..limits, most_wide: Int.max_value() })
+  are_loops = first.is_loop() and second.is_loop()
+  cost = Cost {
+    wide_pairs: whole.cost.wide_pairs - model.wide_repeats(a, b, Int(limits.tolerance)),
+    total_gap: whole.cost.total_gap
+      - if are_loops { F64(squared_gap(a[0], b[0])).sqrt() } else { 0.0 },
+  }
+
+  if cost.wide_pairs <= limits.most_wide { cost } else { none }
+}
+
+test "finds the first of the tidiest alignments, as trying every one would" (
+  tours: (Tour, Tour),
+  rules: Rules,
+  drawn: (u8, u8, u8?),
+) {
+  (first, second) = (tours.0.route(), tours.1.route())
+  leash = matching.measure(first, second, rules).square + each(0, drawn.0 % 16, 99)
+  most_wide = drawn.2.map(most => Int(most % 24)) else Int.max_value()
+  limits = Limits { leash, tolerance: drawn.1 % 20, most_wide }
+  directions: List<Bool> = if rules.may_reverse { [false, true] } else { [false] }
+
+  var tidiest: (Alignment, Cost)? = none
+  for is_reversed in directions {
+    for start in 0..rules.starts_to_try(first, second) {
+      alignment = rules.alignment(second, is_reversed, start)
+      cost = cost_in(alignment, first, second, limits) else continue
+      clearly = Cost { ..cost, total_gap: cost.total_gap + 1e-10 }
+      if tidiest is some((_, kept)) and not clearly.is_below(kept) { continue }
+      tidiest = (alignment, cost)
+    }
+  }
+
+  expect best(first, second, rules, directions, limits) == tidiest?.0
+}
