@@ -11,7 +11,7 @@ SPEC.md leaves these open. Each has the answer that the program takes for now.
 - **What is an outlier?** A route that's alone in its group. A detour that was driven twice makes
   a group of its own.
 - **Should departures come from the printed pairing?** They come from a second one, which has no
-  leash and as few pairs over the chosen distance as can be found. The shortest leash would blur a
+  leash and the fewest pairs over the chosen distance. The shortest leash would blur a
   detour, by dragging the other walker toward its far end. So a departure's widest gap can be more
   than the distance, and its pairs can differ from the printed ones.
 
@@ -22,7 +22,8 @@ SPEC.md leaves these open. Each has the answer that the program takes for now.
 3. A pairing uses every point of both routes, and never steps backward.
 4. A quick bounding check never discards a pair that the full comparison would accept.
 5. A trip is the same trip when it's driven backward, and a loop when it starts somewhere else.
-6. The departures are exactly the stretches where the paired points are too far apart.
+6. The departures are exactly the stretches where the paired points are too far apart, and no
+   other direction or start would have fewer such pairs.
 
 ## Other rules
 - Points have two coordinates. Their range is set by squares having to fit in 128 bits.
@@ -35,9 +36,12 @@ SPEC.md leaves these open. Each has the answer that the program takes for now.
 - Points are numbered from 1 as the file has them. A loop's last point is its point 1 again, and a
   stretch of a loop such as "points 7 to 2" runs on through point 1.
 - A departure that spans the place where the walk of a loop begins is listed as two stretches.
-- Of the pairings on the shortest leash, the one printed has few pairs over the chosen distance,
-  and then a small total gap. If both directions are as good, the route isn't called reversed. So
-  it never is if either route has the same points both ways, as a there-and-back trip does.
+- Of the pairings on the shortest leash, the one printed goes the same way as the departures if it
+  can. Then it has the fewest pairs over the chosen distance, and then the least total gap. The pair
+  that two loops begin and end with counts once.
+- If both directions are as good, the route isn't called reversed. So it never is if either route
+  has the same points both ways, as a there-and-back trip does. Of starts that are as good, the one
+  nearest the other route's start is used.
 - Names are case-sensitive and can't repeat. They may have spaces and colons, but no control
   characters. Blank lines and lines that begin with # are skipped.
 - The first mistake in a file stops the run, and nothing is printed but the error. A file with no

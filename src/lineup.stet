@@ -3,21 +3,28 @@
 // Pairing them from every start would take cubic time. But the cheapest paths from two starts never
 // need to cross, so the path from a middle start splits the grid between the starts on either side
 // of it (Maes, "On a cyclic string-to-string correction problem", 1990).
+import ./geometry { Square, squared_gap }
 import ./grid { Grid, Lane }
 import ./matching { Alignment, Rules }
 import ./pairing { Cost, Limits }
 import ./route { Route }
 
+// The alignment's tidiest pairing has no more than `most_wide` wide pairs.
+pub data Lineup { alignment: Alignment, most_wide: Int }
+
 // The alignment whose pairing has the fewest wide pairs and then the least total gap, if any keeps
-// the limits. A tie goes to the forward direction, and then to the earlier start. Two loops end on
-// the pair that they began with, which counts once, so that it doesn't matter where they begin.
+// the limits. Two loops end on the pair that they began with, which counts once, so that it doesn't
+// matter where they begin.
 pub fn best(
   first: Route,
   second: Route,
   rules: Rules,
   directions: [Bool],
   limits: Limits,
-) -> Alignment? {
+) -> Lineup? {
+  proved require rules.may_reverse or not directions.has(true)
+  claim if result is some(found) { found.alignment.suits(first, second, rules) }
+
   most_pairs = first.points.size + second.points.size
   bounded = Limits { ..limits, most_wide: min(limits.most_wide, most_pairs) }
   courses = directions.map(is_reversed => Course(first, second, rules, is_reversed, bounded))
@@ -27,14 +34,27 @@ pub fn best(
   // The more promising direction goes first, since what it finds often rules out all of the other.
   var order = List.filled_by(courses.size, at => at)
   order.sort_by(at => floors[at].map(floor => floor.cost.wide_pairs).min() else Int.max_value())
-  for at in order { search.try_all(courses[at], floors[at]) }
+  for at in order {
+    invariant if search.best is some(choice) {
+      directions.has(choice.is_reversed) and choice.start < rules.starts_to_try(first, second)
+    }
+
+    search.try_all(courses[at], floors[at])
+  }
 
   choice = try search.best
-  rules.alignment(second, choice.is_reversed, choice.start)
+  Lineup {
+    alignment: rules.alignment(second, choice.is_reversed, choice.start),
+    most_wide: courses[0].budget(choice.cost.wide_pairs),
+  }
 }
 
 // A direction and a start, with its cost or a floor under that.
-data Choice { is_reversed: Bool, start: Size, cost: Cost }
+data Choice { is_reversed: Bool, start: Size, first_gap: Square, cost: Cost }
+
+// A tie goes to the forward direction, then to the closer first pair, and then to the earlier
+// start.
+fn Choice.rank(self) -> (Bool, Square, Size) { (@is_reversed, @first_gap, @start) }
 
 // The walks in one direction. Each takes in `size` columns of the grid, from its start on.
 type Course { grid: Grid, size: Size, is_reversed: Bool, are_loops: Bool }
@@ -46,12 +66,19 @@ fn Course.new(
   is_reversed: Bool,
   limits: Limits,
 ) -> Course {
+  claim result.is_reversed == is_reversed
+  claim result.start_count() == rules.starts_to_try(first, second)
+
   (guide, track, size) = rules.guide_and_track(first, second, is_reversed)
   are_loops = first.is_loop() and second.is_loop()
   Course { grid: Grid { guide, track, limits }, size, is_reversed, are_loops }
 }
 
-fn Course.start_count(self) -> Size { @grid.track.size - @size + 1 }
+fn Course.start_count(self) -> Int { @grid.track.size - @size + 1 }
+
+spec fn Course.offers(self, choice: Choice) -> Bool {
+  choice.is_reversed == @is_reversed and choice.start < @start_count()
+}
 
 // The same lane in every row.
 fn Course.straight(self, from: Size, to: Size) -> List<Lane> {
@@ -59,8 +86,11 @@ fn Course.straight(self, from: Size, to: Size) -> List<Lane> {
 }
 
 fn Course.choice(self, start: Size, path: Cost) -> Choice {
+  claim result.is_reversed == @is_reversed and result.start == start
+
   cost = if @are_loops { path.minus(@grid.price(0, start)) } else { path }
-  Choice { is_reversed: @is_reversed, start, cost }
+  first_gap = squared_gap(@grid.guide[0], @grid.track[start])
+  Choice { is_reversed: @is_reversed, start, first_gap, cost }
 }
 
 // How many wide pairs a path may have, with any pair that it repeats.
@@ -72,6 +102,8 @@ fn Course.budget(self, most_wide: Int) -> Int {
 // its half. The halves are apart since the first and last starts are neighbors on the loop, and a
 // sweep that had both would span the whole grid.
 fn Course.floors(self) -> List<Choice> {
+  claim every floor in result { @offers(floor) }
+
   (count, budget) = (@start_count(), @budget(@grid.limits.most_wide))
   var floors = List<Choice>()
   for half in [Lane { from: 0, to: count / 2 }, Lane { from: count / 2, to: count }] {
@@ -107,14 +139,19 @@ fn Search.would_take(self, choice: Choice) -> Bool {
   rounding = 2.0 * best.cost.total_gap * F64(@most_pairs) * F64.epsilon()
   saving = best.cost.total_gap - choice.cost.total_gap
   if saving.abs() > rounding { return saving > 0.0 }
-  (choice.is_reversed, choice.start) < (best.is_reversed, best.start)
+  choice.rank() < best.rank()
 }
 
 fn Search.offer(edit self, choice: Choice) {
+  claim identical(@best, old @best) or identical(@best, choice)
+
   if @would_take(choice) { (@best, @most_wide) = (choice, choice.cost.wide_pairs) }
 }
 
 fn Search.try_all(edit self, course: Course, floors: [Choice]) {
+  proved require every floor in floors { course.offers(floor) }
+  claim identical(@best, old @best) or (@best is some(choice) and course.offers(choice))
+
   // A lone start's floor is its cost.
   if course.start_count() == 1 {
     for floor in floors { @offer(floor) }
@@ -129,6 +166,9 @@ fn Search.try_all(edit self, course: Course, floors: [Choice]) {
 
 // Tries starts whose paths lie between the paths `left` and `right`.
 fn Search.try_between(edit self, course: Course, floors: [Choice], left: [Lane], right: [Lane]) {
+  proved require every floor in floors { course.offers(floor) }
+  claim identical(@best, old @best) or (@best is some(choice) and course.offers(choice))
+
   hopeful = floors.filter(floor => @would_take(floor))
   if hopeful.is_empty() { return }
   (row, column) =
@@ -154,6 +194,9 @@ fn Search.split_at(
   left: [Lane],
   right: [Lane],
 ) {
+  proved require every floor in floors { course.offers(floor) }
+  claim identical(@best, old @best) or (@best is some(choice) and course.offers(choice))
+
   start = floors[at].start
   trail = course.trail(start, between(left, right), @most_wide)
   @offer(course.choice(start, trail.cost))

@@ -1,4 +1,3 @@
-import ./geometry { squared_gap }
 import ./model { Near, points }
 
 // Long enough for the starts to be split several times over.
@@ -19,13 +18,13 @@ fn cost_in(alignment: Alignment, first: Route, second: Route, limits: Limits) ->
   cost = Cost {
     wide_pairs: whole.cost.wide_pairs - model.wide_repeats(a, b, Int(limits.tolerance)),
     total_gap: whole.cost.total_gap
-      - if are_loops { F64(squared_gap(a[0], b[0])).sqrt() } else { 0.0 },
+      - if are_loops { F64(model.gap(a[0], b[0])).sqrt() } else { 0.0 },
   }
 
   if cost.wide_pairs <= limits.most_wide { cost } else { none }
 }
 
-test "finds the first of the tidiest alignments, as trying every one would" (
+test "finds the alignment that trying every one would, even in a tie" (
   tours: (Tour, Tour),
   rules: Rules,
   drawn: (u8, u8, u8?),
@@ -38,8 +37,13 @@ test "finds the first of the tidiest alignments, as trying every one would" (
 
   var tidiest: (Alignment, Cost)? = none
   for is_reversed in directions {
-    for start in 0..rules.starts_to_try(first, second) {
-      alignment = rules.alignment(second, is_reversed, start)
+    count = rules.starts_to_try(first, second)
+    all = List.filled_by(count, start => rules.alignment(second, is_reversed, start))
+    nearest_first = all.sorted_by(ways => {
+      model.gap(first.point_at(ways.first, 0), second.point_at(ways.second, 0))
+    })
+
+    for alignment in nearest_first {
       cost = cost_in(alignment, first, second, limits) else continue
       clearly = Cost { ..cost, total_gap: cost.total_gap + 1e-10 }
       if tidiest is some((_, kept)) and not clearly.is_below(kept) { continue }
@@ -47,5 +51,5 @@ test "finds the first of the tidiest alignments, as trying every one would" (
     }
   }
 
-  expect best(first, second, rules, directions, limits) == tidiest?.0
+  expect best(first, second, rules, directions, limits)?.alignment == tidiest?.0
 }

@@ -48,12 +48,6 @@ pub fn Cost.minus(self, other: Cost) -> Cost {
 
 pub data Pairing { pairs: List<Pair>, cost: Cost }
 
-// The same gaps can round to another total if they're added in another order, which is still a tie.
-pub fn Pairing.is_tidier_than(self, other: Cost) -> Bool {
-  rounding = @cost.total_gap * F64(@pairs.size) * F64.epsilon()
-  Cost { ..@cost, total_gap: @cost.total_gap + rounding }.is_below(other)
-}
-
 // No pair may be wider than `leash`, and at most `most_wide` may be wider than `tolerance`.
 pub data Limits { leash: Square, tolerance: Square, most_wide: Int = Int.max_value() }
 

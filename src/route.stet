@@ -83,20 +83,6 @@ pub fn Route.track(self, is_reversed: Bool, starts: Size) -> List<Point> {
   points + points[1..starts]
 }
 
-// Whether walking it backward, from one of the first `starts` starts, gives the same points again.
-pub fn Route.is_same_both_ways(self, starts: Size) -> Bool {
-  require 0 < starts <= @start_count()
-
-  // Trying the first move first keeps this quick for a route that stands still for many points.
-  moved = @points.find_where(point => point != @points[0]) else return true
-  any start in 0..starts {
-    way = Way { is_reversed: true, start }
-    @point_at(way, moved - 1) == @points[0]
-      and @point_at(way, moved) == @points[moved]
-      and every step, point in @points { @point_at(way, step) == point }
-  }
-}
-
 // However a route is walked, every one of its points is visited.
 pub proof fn visits_every_point(route: Route, way: Way, index: Size) {
   require way.start < route.start_count() and index < route.points.size

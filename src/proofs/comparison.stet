@@ -7,13 +7,6 @@ spec fn can_keep(alignment: Alignment, first: Route, second: Route, limits: Limi
     and limits.can_be_kept(first.walked(alignment.first), second.walked(alignment.second))
 }
 
-// It fits the leash, and its cost has the true number of wide pairs.
-spec fn Paired.is_counted(self, first: Route, second: Route, limits: Limits) -> Bool {
-  if not @fits(first, second, limits.leash) { return false }
-  (a, b) = (first.walked(@alignment.first), second.walked(@alignment.second))
-  @cost.wide_pairs == pairing.wide_count(@pairs, a, b, limits.tolerance)
-}
-
 proof fn match_keeps_its_leash(
   first: Route,
   second: Route,
@@ -27,19 +20,4 @@ proof fn match_keeps_its_leash(
 
   (a, b) = (first.walked(found.alignment.first), second.walked(found.alignment.second))
   pairing.is_long_enough(a, b, tight, a.size, b.size)
-}
-
-proof fn longer_leash_loses_nothing(
-  first: Route,
-  second: Route,
-  paired: Paired,
-  tight: Limits,
-  loose: Limits,
-) {
-  require paired.is_counted(first, second, tight) and loose.leash >= tight.leash
-  require loose.tolerance == tight.tolerance and loose.most_wide >= paired.cost.wide_pairs
-  claim can_keep(paired.alignment, first, second, loose)
-
-  (a, b) = (first.walked(paired.alignment.first), second.walked(paired.alignment.second))
-  pairing.is_kept_by(a, b, loose, paired.pairs)
 }
