@@ -270,3 +270,17 @@ test "a detour at a loop's start isn't blamed on the next point" with scenarios 
       == Set.of(["  departs at point 6, beside point 1 of plan"])
   })
 }
+
+test "a detour across the start of two loops is listed once" with scenarios {
+  routes = """
+    plan: 0,0 10,0 10,10 0,10 0,0
+    van: -50,-50 10,0 10,10 0,10 -50,-50
+    """
+  with_tool(() => {
+    expect run_command("compare - plan van -w 1", input: routes).stdout.lines()[2..5] == [
+      "  departs at point 1, beside point 1 of plan",
+      "    widest gap 70.711, from 1 (-50,-50) to 1 (0,0)",
+      "",
+    ]
+  })
+}
