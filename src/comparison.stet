@@ -28,6 +28,17 @@ pub spec fn Paired.fits(self, first: Route, second: Route, leash: Int) -> Bool {
     )
 }
 
+// Two loops end on the pair that they began with. If that's part of a departure, and the walk could
+// have begun outside it, then one departure is cut in two.
+pub spec fn Paired.cuts_a_departure(self, first: Route, second: Route, tolerance: Square) -> Bool {
+  require @fits(first, second, max_square)
+
+  first.is_loop()
+    and second.is_loop()
+    and @gap(@pairs[0], first, second) > tolerance
+    and any pair in @pairs { @gap(pair, first, second) <= tolerance }
+}
+
 pub data Comparison {
   square: Square,
   on_leash: Paired,  // fits the shortest leash
@@ -51,6 +62,10 @@ pub fn compare(
   claim (result.off_leash is none) == (found.square <= tolerance)
   claim if result.off_leash is some(paired) {
     paired.fits(first, second, max_square) and paired.alignment.suits(first, second, rules)
+  }
+
+  claim if rules.may_move_start and result.off_leash is some(paired) {
+    not paired.cuts_a_departure(first, second, tolerance)
   }
 
   square = found.square

@@ -270,7 +270,7 @@ test "a planted detour is found at just its points, however the route was driven
 }
 
 // The block is so narrow that a stray stop is often nearer some other stop than its own.
-test "only the stray stops of a loop depart, wherever the plan and the van set off" (
+test "a loop's stray stops make its one departure, wherever the plan and the van set off" (
   length: Few,
   strays: Few,
   drives: (u8, u8),
@@ -282,20 +282,19 @@ test "only the stray stops of a loop depart, wherever the plan and the van set o
     List.filled_by(plan.size, stop => if stop < count { (side[stop], -900) } else { plan[stop] })
   (planned, driven) = (drive_round("plan", plan, drives.0), drive_round("van", actual, drives.1))
 
-  var named = Set<Int>()
-  for line in on_two(planned, driven, Rules {}, whole(10)).lines() {
-    if not line.contains("departs") { continue }
-    ends = line.cut(',').0.words().filter_map(word => word.to_int())
-    var number = ends[0]
+  text = on_two(planned, driven, Rules {}, whole(10))
+  departures = text.lines().filter(line => line.contains("departs"))
+  expect departures.size == 1
+
+  ends = departures[0].cut(',').0.words().filter_map(word => word.to_int())
+  var number = ends[0], named = Set.of([ends[0]])
+  while number != ends[ends.size - 1] {
+    number = number % plan.size + 1
     named.add(number)
-    while number != ends[ends.size - 1] {
-      number = number % plan.size + 1
-      named.add(number)
-    }
   }
 
   numbers = List.filled_by(plan.size, index => index + 1)
-  expect named == Set.of(numbers.filter(number => driven.points[number - 1].y < 0))
+  expect named == Set.of(numbers.filter(stop => driven.points[stop - 1].y < 0))
 }
 
 fn drive_round(name: Str, stops: [(Int, Int)], drive: Int) -> Route {
