@@ -35,7 +35,8 @@ SPEC.md leaves these open. Each has the answer that the program takes for now.
 - Groups, members and outliers are listed in the file's order.
 - Points are numbered from 1 as the file has them. A loop's last point is its point 1 again, and a
   stretch of a loop such as "points 7 to 2" runs on through point 1.
-- A departure that spans the place where the walk of a loop begins is listed as two stretches.
+- A departure that spans the start of two loops is one stretch, and is listed first. Under
+  `--same-start` the start is also an end, so leaving it and coming back are two stretches.
 - Of the pairings on the shortest leash, the one printed goes the same way as the departures if it
   can. Then it has the fewest pairs over the chosen distance, and then the least total gap. The pair
   that two loops begin and end with counts once.

@@ -11,6 +11,13 @@ part proofs/comparison
 pub data Paired { alignment: Alignment, pairs: List<Pair> }
 
 fn Paired.gap(self, pair: Pair, first: Route, second: Route) -> Square {
+  proved require @alignment.is_in_range(first, second)
+  require pair.first < first.points.size and pair.second < second.points.size
+  claim result == squared_gap(
+    first.walked(@alignment.first)[pair.first],
+    second.walked(@alignment.second)[pair.second],
+  )
+
   squared_gap(
     first.point_at(@alignment.first, pair.first),
     second.point_at(@alignment.second, pair.second),
@@ -37,6 +44,24 @@ pub spec fn Paired.cuts_a_departure(self, first: Route, second: Route, tolerance
     and second.is_loop()
     and @gap(@pairs[0], first, second) > tolerance
     and any pair in @pairs { @gap(pair, first, second) <= tolerance }
+}
+
+// The same pairing of two loops, begun just before any departure that it began in.
+fn Paired.uncut(take self, first: Route, second: Route, rules: Rules, tolerance: Square) -> Paired {
+  proved require @fits(first, second, max_square) and @alignment.suits(first, second, rules)
+  claim result.fits(first, second, max_square) and result.alignment.suits(first, second, rules)
+  claim if rules.may_move_start { not result.cuts_a_departure(first, second, tolerance) }
+
+  if not (rules.may_move_start and first.is_loop() and second.is_loop()) { return self }
+  at = @pairs.find_last_where(pair => @gap(pair, first, second) <= tolerance) else return self
+  (ways, start) = (@alignment, @pairs[at])
+  Paired {
+    alignment: Alignment {
+      first: first.further(ways.first, start.first),
+      second: second.further(ways.second, start.second),
+    },
+    pairs: pairing.turned(@pairs, first.points.size, second.points.size, at),
+  }
 }
 
 pub data Comparison {
@@ -79,7 +104,8 @@ pub fn compare(
   on_leash = tidied(as_found else never, first, second, rules, tight)
   if square <= tolerance { return Comparison { square, on_leash, off_leash: none } }
 
-  off_leash = tidied(on_leash, first, second, rules, Limits { leash: max_square, tolerance })
+  loose = Limits { leash: max_square, tolerance }
+  off_leash = tidied(on_leash, first, second, rules, loose).uncut(first, second, rules, tolerance)
   is_reversed = off_leash.alignment.second.is_reversed
   if on_leash.alignment.second.is_reversed == is_reversed {
     return Comparison { square, on_leash, off_leash }

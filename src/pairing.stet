@@ -30,6 +30,29 @@ pub spec fn fits(pairs: [Pair], a: [Point], b: [Point], limit: Int) -> Bool {
   }
 }
 
+// A pairing of two loops, from `pairs[at]` round to there again. Its steps count from that pair.
+pub fn turned(pairs: [Pair], first_size: Size, second_size: Size, at: Size) -> List<Pair> {
+  require at < pairs.size
+  proved require is_pairing(pairs, first_size, second_size)
+  proved require every pair in pairs { pair.first < first_size and pair.second < second_size }
+  claim is_pairing(result, first_size, second_size)
+  claim every pair in result { pair.first < first_size and pair.second < second_size }
+
+  (start, last) = (pairs[at], pairs.size - 1)
+  List.filled_by(pairs.size, step => {
+    (laps, pair) = if at + step <= last {
+      (0, pairs[at + step])
+    } else {
+      (1, pairs[at + step - last])
+    }
+
+    Pair {
+      first: pair.first + laps * (first_size - 1) - start.first,
+      second: pair.second + laps * (second_size - 1) - start.second,
+    }
+  })
+}
+
 // How untidy a pairing is. The float only chooses among pairings that fit the leash exactly.
 pub data Cost { wide_pairs: Int, total_gap: F64 }
 

@@ -71,6 +71,18 @@ pub fn Route.walk(self, way: Way) -> List<Point> {
   List.filled_by(@points.size, step => @point_at(way, step))
 }
 
+// The walk of a loop that starts some steps along this one.
+pub fn Route.further(self, way: Way, steps: Int) -> Way {
+  require @is_loop() and way.start < @start_count() and 0 <= steps <= @start_count()
+  claim result.is_reversed == way.is_reversed
+  claim result.start == way.start + steps or result.start == way.start + steps - @start_count()
+  claim result.start < @start_count()
+  claim @walked(result) == turned(@walked(way), steps)
+
+  ahead = way.start + steps
+  Way { ..way, start: if ahead < @start_count() { ahead } else { ahead - @start_count() } }
+}
+
 // A list that has the walks from the first `starts` starts, each one point further along.
 pub fn Route.track(self, is_reversed: Bool, starts: Size) -> List<Point> {
   require 0 < starts <= @start_count()

@@ -14,20 +14,6 @@ pub spec fn Route.opposite(self, way: Way) -> Way {
   Way { is_reversed: not way.is_reversed, start }
 }
 
-// The walk of a loop that starts some steps along this one.
-pub spec fn Route.further(self, way: Way, steps: Int) -> Way {
-  opaque
-
-  require @is_loop() and way.start < @start_count() and 0 <= steps <= @start_count()
-  claim result.is_reversed == way.is_reversed
-  claim result.start == way.start + steps or result.start == way.start + steps - @start_count()
-  claim result.start < @start_count()
-  claim @walked(result) == turned(@walked(way), steps)
-
-  ahead = way.start + steps
-  Way { ..way, start: if ahead < @start_count() { ahead } else { ahead - @start_count() } }
-}
-
 // The step at which a walk visits a point. So each number comes up, even if points coincide.
 pub spec fn Route.step_at(self, way: Way, index: Size) -> Size {
   require way.start < @start_count() and index < @stop_count()
