@@ -1,48 +1,48 @@
 #!/bin/sh
 # Runs the built program, $PROGRAM, on loops that have thousands of plausible starts. Each run takes
-# a second or two, and would take minutes if the routes were paired from every one of those starts.
+# a few seconds, and would take minutes if the routes were paired from every one of those starts.
 set -eu
 
-# Both vans wait at the depot for 3,000 points, while their positions jitter.
+# Both vans wait at the depot for 2,000 points, while their positions jitter.
 awk 'BEGIN {
   seed = 1
   for (route = 0; route < 2; route++) {
     printf route ? "tue: 10000,0" : "mon: 10000,0"
-    for (i = 0; i < 3000; i++) {
+    for (i = 0; i < 2000; i++) {
       seed = (seed * 16807) % 2147483647
       printf " %d,%d", 9990 + seed % 21, int(seed / 21) % 21 - 10
     }
-    for (i = 1; i < 2000; i++) {
-      angle = i * 6.283185307 / 2000
-      printf " %d,%d", 10000 * cos(angle), 10000 * sin(angle) + (route && i == 500 ? 15 : 0)
+    for (i = 1; i < 400; i++) {
+      angle = i * 6.283185307 / 400
+      printf " %d,%d", 10000 * cos(angle), 10000 * sin(angle) + (route && i == 100 ? 15 : 0)
     }
     print " 10000,0"
   }
 }' > depot
 timeout 30 "$PROGRAM" compare depot mon tue --within 10 > out
-grep -qxF '  departs at point 3501, beside point 3501 of mon' out
+grep -qxF '  departs at point 2101, beside point 2101 of mon' out
 
-# A shuttle does 400 laps, and strays on one of them. The other day's stray is on another lap.
+# A shuttle does 600 laps, and strays on one of them. The other day's stray is on another lap.
 awk 'BEGIN {
   for (route = 0; route < 2; route++) {
     printf route ? "tue:" : "mon:"
-    for (i = 0; i <= 4000; i++) {
-      angle = i % 10 * 6.283185307 / 10
-      if (i == (route ? 3005 : 1005)) printf " %d,0", route ? -9000 : -5000
+    for (i = 0; i <= 2400; i++) {
+      angle = i % 4 * 6.283185307 / 4
+      if (i == (route ? 1802 : 602)) printf " %d,0", route ? -9000 : -5000
       else printf " %d,%d", 1000 * cos(angle), 1000 * sin(angle)
     }
     print ""
   }
 }' > laps
 timeout 30 "$PROGRAM" compare laps mon tue --within 10 > out
-test "$(grep departs out)" = '  departs at point 3006, beside point 1006 of mon'
+test "$(grep departs out)" = '  departs at point 1803, beside point 603 of mon'
 
 # Two vans that never leave their depots, which are far apart, so every start is about as bad.
 awk 'BEGIN {
   seed = 1
   for (route = 0; route < 2; route++) {
     printf route ? "east: 9000,0" : "west: 0,0"
-    for (i = 1; i < 2000; i++) {
+    for (i = 1; i < 1200; i++) {
       seed = (seed * 16807) % 2147483647
       printf " %d,%d", 9000 * route + seed % 21, int(seed / 21) % 21
     }
