@@ -4,16 +4,23 @@
 SPEC.md leaves these open. Each has the answer that the program takes for now.
 
 - **Is a route that ends near its start a loop?** No, it has to end exactly at its first point.
-  A route that nearly closes still matches a true loop wherever that loop starts.
+  A route that nearly closes still matches a true loop wherever that loop starts. But two
+  that both miss by a unit, and start at different places, aren't the same trip, and recorded loops
+  seldom close exactly. The alternative is to close any route whose ends are within the distance.
 - **Which route represents a group?** The first in the file that isn't within the distance of an
   earlier representative. So a planner can put the planned routes first. This doesn't always give
   the fewest groups.
 - **What is an outlier?** A route that's alone in its group. A detour that was driven twice makes
-  a group of its own.
+  a group of its own. An outlier can be close to another group's member, since only the
+  representatives are measured against.
 - **Should departures come from the printed pairing?** They come from a second one, which has no
   leash and the fewest pairs over the chosen distance. The shortest leash would blur a
   detour, by dragging the other walker toward its far end. So a departure's widest gap can be more
   than the distance, and its pairs can differ from the printed ones.
+- **Should a name be allowed to look like a route, or like a comment?** A name runs to the line's
+  last colon. So if two files are joined without a newline, `a: 0,0 1,1b: 2,2` is one route, named
+  `a: 0,0 1,1b`. A route named `#12` is skipped as a comment. Neither gives a warning. Refusing them
+  would also refuse some odd names, and routes that were commented out.
 
 ## Rules that must always hold
 1. The distance is the shortest leash: some pairing fits it, and none fits a shorter one.
