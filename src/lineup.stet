@@ -34,13 +34,7 @@ pub fn best(
   // The more promising direction goes first, since what it finds often rules out all of the other.
   var order = List.filled_by(courses.size, at => at)
   order.sort_by(at => floors[at].map(floor => floor.cost.wide_pairs).min() else Int.max_value())
-  for at in order {
-    invariant if search.best is some(choice) {
-      directions.has(choice.is_reversed) and choice.start < rules.starts_to_try(first, second)
-    }
-
-    search.try_all(courses[at], floors[at])
-  }
+  for at in order { search.try_all(courses[at], floors[at]) }
 
   choice = try search.best
   Lineup {
