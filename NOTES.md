@@ -1,26 +1,7 @@
 # Notes
 
 ## Open questions
-SPEC.md leaves these open. Each has the answer that the program takes for now.
-
-- **Is a route that ends near its start a loop?** No, it has to end exactly at its first point.
-  A route that nearly closes still matches a true loop wherever that loop starts. But two
-  that both miss by a unit, and start at different places, aren't the same trip, and recorded loops
-  seldom close exactly. The alternative is to close any route whose ends are within the distance.
-- **Which route represents a group?** The first in the file that isn't within the distance of an
-  earlier representative. So a planner can put the planned routes first. This doesn't always give
-  the fewest groups.
-- **What is an outlier?** A route that's alone in its group. A detour that was driven twice makes
-  a group of its own. An outlier can be close to another group's member, since only the
-  representatives are measured against.
-- **Should departures come from the printed pairing?** They come from a second one, which has no
-  leash and the fewest pairs over the chosen distance. The shortest leash would blur a
-  detour, by dragging the other walker toward its far end. So a departure's widest gap can be more
-  than the distance, and its pairs can differ from the printed ones.
-- **Should a name be allowed to look like a route, or like a comment?** A name runs to the line's
-  last colon. So if two files are joined without a newline, `a: 0,0 1,1b: 2,2` is one route, named
-  `a: 0,0 1,1b`. A route named `#12` is skipped as a comment. Neither gives a warning. Refusing them
-  would also refuse some odd names, and routes that were commented out.
+There are none.
 
 ## Rules that must always hold
 1. The distance is the shortest leash: some pairing fits it, and none fits a shorter one.
@@ -31,17 +12,30 @@ SPEC.md leaves these open. Each has the answer that the program takes for now.
 5. A trip is the same trip when it's driven backward, and a loop when it starts somewhere else.
 6. The departures are exactly the stretches where the paired points are too far apart, and no
    other direction or start would have fewer such pairs.
+7. With `--close`, every answer is the one that closing those routes in the file would give.
+8. Every line that's neither blank nor a comment is read as one route, or the run stops and names
+   the line.
 
 ## Other rules
 - Points have two coordinates. Their range is set by squares having to fit in 128 bits.
-- A route at exactly the chosen distance is within it.
+- A route at exactly the chosen distance is within it. That goes for its two ends and `--close` too.
+- A group's representative is the first route in the file that isn't within the distance of an
+  earlier representative. So a planner can put the planned routes first. This doesn't always give
+  the fewest groups.
 - A route joins the nearest representative, even one that comes later in the file. A tie goes to the
   earlier one.
+- An outlier is a route that's alone in its group, so a detour that was driven twice makes a group
+  of its own. An outlier may be near another group's member, since only the representatives are
+  measured against.
 - An outlier is shown against the nearest representative that has members. If no trip is repeated,
   it's shown against the nearest other route. A tie goes to the earlier one.
 - Groups, members and outliers are listed in the file's order.
 - Points are numbered from 1 as the file has them. A loop's last point is its point 1 again, and a
   stretch of a loop such as "points 7 to 2" runs on through point 1.
+- Departures have their own pairing, which has no leash and the fewest pairs over the chosen
+  distance. The shortest leash would blur a detour, by dragging the other walker toward its far end.
+  So a departure's widest gap can be more than the distance, and its pairs can differ from the
+  printed ones.
 - A departure that spans the start of two loops is one stretch, and is listed first. Under
   `--same-start` the start is also an end, so leaving it and coming back are two stretches.
 - Of the pairings on the shortest leash, the one printed goes the same way as the departures if it
