@@ -13,6 +13,7 @@ import ./route_file { InvalidLine, RouteFile }
 data Options {
   same_direction: Bool,  // don't match a trip with its reverse
   same_start: Bool,      // don't match a loop from another starting point
+  close: Length?,        // make a loop of any route that ends this near its start
   command: Command,
 }
 
@@ -29,16 +30,21 @@ data Compare {
   within: Length?,  // also say whether they're the same trip
 }
 
-Options is cli.Cli { command as "COMMAND" }
+Options is cli.Cli { close as "--close DISTANCE", command as "COMMAND" }
 Group is cli.Cli { within as "-w --within DISTANCE", pairs as "-p --pairs" }
 Compare is cli.Cli { within as "-w --within DISTANCE" }
 
 type UnknownRoute { name: Text }
 
-fn read_routes(file: cli.FileOrDash) -> List<Route> {
+fn read_routes(file: cli.FileOrDash, close: Length?) -> List<Route> {
   var parsed = RouteFile()
   io.reader_or_stdin(file.path()).each_line(line => parsed.add_line(line))
-  parsed.routes
+  var routes = parsed.routes
+  if close is some(distance) {
+    for edit route in routes { route.close(distance.limit()) }
+  }
+
+  routes
 }
 
 fn named(routes: [Route], name: Str) -> read Route {
@@ -50,10 +56,10 @@ fn run(options: Options) -> Text {
   match options.command {
     :group(file, group) => {
       settings = report.Settings { rules, within: group.within, shows_pairs: group.pairs }
-      report.on_groups(read_routes(file), settings)
+      report.on_groups(read_routes(file, options.close), settings)
     }
     :compare(file, first, second, compare) => {
-      routes = read_routes(file)
+      routes = read_routes(file, options.close)
       report.on_two(named(routes, first), named(routes, second), rules, compare.within)
     }
   }

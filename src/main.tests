@@ -1,5 +1,6 @@
 // These tests run the real main on a simulated machine.
 import server/scenarios { CommandResult, run_command, start_command }
+import ./model { Sketch }
 
 const week = """
   mon: 0,0 10,0 20,0 30,0
@@ -282,5 +283,78 @@ test "a detour across the start of two loops is listed once" with scenarios {
       "    widest gap 70.711, from 1 (-50,-50) to 1 (0,0)",
       "",
     ]
+  })
+}
+
+test "laps that nearly close are one trip, if --close reaches their ends" with scenarios {
+  laps = """
+    mon: 0,0 100,0 100,100 0,100 0,1
+    tue: 100,100 0,100 0,0 100,0 100,99
+    wed: 100,0 100,100 0,100 0,0 100,0
+    """
+  with_tool(() => {
+    expect run_command("group - --within 5 --close 1", input: laps) == printed("""
+      3 routes within 5: 1 group, 0 outliers
+
+      Group 1: 3 routes around mon
+        tue: 1 (squared 1) from mon, starting at its point 3
+        wed: 1 (squared 1) from mon, starting at its point 4
+      """)
+    for options in ["", " --within 5", " --close 0.999"] {
+      expect run_command("compare - mon tue{options}", input: laps).stdout.lines()[0]
+        == "tue: 140.717 (squared 19801) from mon, reversed"
+    }
+  })
+}
+
+test "--close closes a route at exactly its distance, under --same-start too" with scenarios {
+  routes = "a: 0,0 100,0 100,100 3,4\nb: 0,0 100,0 100,100 1,5"
+  with_tool(() => {
+    expect run_command("compare - a b --same-start --close 5", input: routes) == printed("""
+      b: 5.1 (squared 26) from a
+
+      a            b            gap
+      1 (0,0)      1 (0,0)      0
+      2 (100,0)    2 (100,0)    0
+      3 (100,100)  3 (100,100)  0
+      4 (3,4)      4 (1,5)      2.237
+      1 (0,0)      4 (1,5)      5.1
+      """)
+  })
+}
+
+test "--close is refused as --within is" with scenarios {
+  (command, distance) = (each("group week", "compare week mon tue"), each("1.2345", "-1", "x", ""))
+  with_tool(() => {
+    like = run_command("{command} --within={distance}").stderr.replace("--within", "--close")
+    result = run_command("{command} --within 5 --close={distance}")
+    expect (result.exit_code, result.stdout) == (2, "")
+    expect result.stderr.lines()[0] == like.lines()[0] and result.stderr.contains("--close")
+  })
+}
+
+type Tenths = Int where 0 <= it <= 90
+
+test "--close gives the answers that closing the routes in the file does" (
+  sketches: [Sketch; 3],
+  tenths: Tenths,
+  rules: Rules,
+) with scenarios {
+  var recorded = "", by_hand = ""
+  for at, sketch in sketches {
+    (points, words) = (model.drawn(sketch), sketch.map(((x, y)) => "{x},{y}"))
+    (first, last) = (points[0], points[points.size - 1])
+    nearly_closes = first != last and 100 * model.gap(first, last) <= tenths * tenths
+    recorded += "r{at}: {words.join(" ")}\n"
+    by_hand += "r{at}: {words.join(" ")} {if nearly_closes { words[0] } else { "" }}\n"
+  }
+
+  var command = "{each("group - --pairs", "compare - r0 r1")} --within 2"
+  if not rules.may_reverse { command += " --same-direction" }
+  if not rules.may_move_start { command += " --same-start" }
+  with_tool(() => {
+    expected = run_command(command, input: by_hand)
+    expect expected.exit_code == 0
+    expect run_command("{command} --close {tenths / 10}.{tenths % 10}", input: recorded) == expected
   })
 }

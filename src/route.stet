@@ -1,6 +1,6 @@
 // A recorded route, and the ways in which it can be walked.
 import ./frechet { is_closed, turned }
-import ./geometry { Point }
+import ./geometry { Point, Square, squared_gap }
 import ./outline { Outline }
 
 part proofs/route
@@ -20,6 +20,22 @@ pub fn Route.new(name: Str, take points: Points) -> Route {
 
 // A loop's last point is its first point again.
 pub fn Route.is_loop(self) -> Bool { @points.size > 1 and @points[0] == @points[@points.size - 1] }
+
+// If the route ends near its first point but not at it, writes that point again at its end.
+pub fn Route.close(edit self, limit: Square) {
+  spec before = old @points
+  spec first = before[0]
+  spec last = before[before.size - 1]
+  claim @name == old @name
+  claim @points
+    == if first != last and squared_gap(first, last) <= limit { before + [first] } else { before }
+
+  // No recorded point is lost or renumbered, and a route that changes becomes a loop.
+  claim before.is_prefix_of(@points) and (@points == before or @is_loop())
+
+  (start, end) = (@points[0], @points[@points.size - 1])
+  if start != end and squared_gap(start, end) <= limit { @points.push(start) }
+}
 
 // A loop can be walked from any of its points, and any other route only from its end.
 pub fn Route.start_count(self) -> Size {
