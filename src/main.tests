@@ -358,3 +358,24 @@ test "--close gives the answers that closing the routes in the file does" (
     expect run_command("{command} --close {tenths / 10}.{tenths % 10}", input: recorded) == expected
   })
 }
+
+test "two routes on one line are refused" with scenarios {
+  with_tool(() => {
+    expect run_command("group - --within 2", input: "c: 0,0 1,1\na: 0,0 1,1b: 2,2\n") == refused(
+      1,
+      "line 2: the name has a point after a colon, so two routes may have been joined",
+    )
+  })
+}
+
+test "other names may have colons and commas, and #12 is still a comment" with scenarios {
+  routes = "#12: 0,0 1,1\nmon 08:30, van 2: 0,0 1,1\nbay 3,4 at 09:15: 0,1 1,1\n"
+  with_tool(() => {
+    expect run_command("group - --within 2", input: routes) == printed("""
+      2 routes within 2: 1 group, 0 outliers
+
+      Group 1: 2 routes around mon 08:30, van 2
+        bay 3,4 at 09:15: 1 (squared 1) from mon 08:30, van 2
+      """)
+  })
+}
