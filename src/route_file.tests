@@ -39,3 +39,38 @@ test "damaged input is read or refused, and never panics" (position: u16, new_by
   if new_byte is some(byte) { input[index] = byte } else { input.truncate(index) }
   _ = parse(input) catch InvalidLine(line) { expect 1 <= line.number <= 4 }
 }
+
+table Blank | text: Str {
+  nothing   | ""
+  space     | " "
+  spaces    | "   "
+  tab       | "\t"
+}
+
+table Name | text: Str {
+  word     | "mon"
+  number   | "7"
+  time     | "mon 08:30, van 2"
+  place    | "bay 3,4 at 09:15"
+}
+
+// A route, and one of the ways to write it.
+data Written { name: Name, points: Points, blank: Blank, has_plus_signs: Bool }
+
+fn Written.line(self, name: Str) -> Text {
+  words = @points.map(point => {
+    [point.x, point.y].map(n => if @has_plus_signs and n >= 0 { "+{n}" } else { "{n}" }).join(",")
+  })
+
+  "{name}{@blank.text}:{@blank.text}{words.join(" {@blank.text}")}"
+}
+
+test "routes that share a line stop the run, however they're written" (
+  first: Written,
+  second: Written,
+  between: Blank,
+) {
+  (one, other) = (first.line(first.name.text), second.line("{second.name.text}2"))
+  expect parse("\n{one}\n{other}").map(route => route.points) == [first.points, second.points]
+  expect parse("\n{one}{between.text}{other}") fails InvalidLine { number: 2, .. }
+}
