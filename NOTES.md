@@ -44,8 +44,9 @@ There are none.
 - If both directions are as good, the route isn't called reversed. So it never is if either route
   has the same points both ways, as a there-and-back trip does. Of starts that are as good, the one
   nearest the other route's start is used.
-- Names are case-sensitive and can't repeat. They may have spaces and colons, but no control
-  characters. Blank lines and lines that begin with # are skipped.
+- Names are case-sensitive and can't repeat. They may have spaces, but no control characters.
+- In the check for joined routes, a whole number may have a sign and be of any size, and a tab counts
+  as a space.
 - The first mistake in a file stops the run, and nothing is printed but the error. A file with no
   routes isn't a mistake.
 - `compare` exits with 0 whether or not the routes are the same trip.

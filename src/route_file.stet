@@ -5,6 +5,7 @@ import ./route { Route }
 pub type Problem =
   | not_utf8
   | no_name
+  | joined_routes
   | unprintable_name
   | repeated_name(first_line: Int)
   | no_points
@@ -16,6 +17,7 @@ pub fn InvalidLine.message(self) -> Text {
   reason: Text = match @problem {
     :not_utf8 => "the line isn't UTF-8"
     :no_name => "expected a name, a colon and points, as in \"monday: 0,0 10,5\""
+    :joined_routes => "the name has a point after a colon, so two routes may have been joined"
     :unprintable_name => "the name has a control character in it"
     :repeated_name(first_line) => "line {first_line} already has a route with this name"
     :no_points => "the route has no points"
@@ -57,6 +59,7 @@ fn parse_route(line: [u8]) -> Route {
   (label, some(rest)) = text.cut_last(':') else fail Problem.no_name
   name = label.trim()
   if name.is_empty() { fail Problem.no_name }
+  if has_point_after_colon(name) { fail Problem.joined_routes }
   if name.char_list().any(c => c.is_unsafe_to_print()) { fail Problem.unprintable_name }
 
   var points = List<Point>()
@@ -66,6 +69,23 @@ fn parse_route(line: [u8]) -> Route {
 
   if points.is_empty() { fail Problem.no_points }
   Route(name, points)
+}
+
+// If the newline between two routes is lost, the first one is in the second one's name.
+fn has_point_after_colon(name: [u8]) -> Bool {
+  (_, some(rest)) = name.cut(':') else return false
+  rest.split(':').any(piece => after_point(piece.trim_start()) is not none)
+}
+
+// What follows a leading X,Y. Its numbers needn't be in range, since a name may run on from Y.
+fn after_point(text: [u8]) -> [u8]? { after_number(try (try after_number(text)).strip_prefix(",")) }
+
+const digits = ascii_set("0123456789")
+
+fn after_number(text: [u8]) -> [u8]? {
+  unsigned = text.strip_prefix("-") else text.strip_prefix("+") else text
+  end = unsigned.skip(0, digits)
+  if end > 0 { unsigned[end..] } else { none }
 }
 
 fn parse_point(word: Str) -> Point? {

@@ -72,5 +72,26 @@ test "routes that share a line stop the run, however they're written" (
 ) {
   (one, other) = (first.line(first.name.text), second.line("{second.name.text}2"))
   expect parse("\n{one}\n{other}").map(route => route.points) == [first.points, second.points]
-  expect parse("\n{one}{between.text}{other}") fails InvalidLine { number: 2, .. }
+  expect parse("\n{one}{between.text}{other}") fails InvalidLine {
+    number: 2,
+    problem: :joined_routes,
+  }
+}
+
+test "a name is refused just if a colon in it is followed by what begins like a point" {
+  for name in [
+    "a:1,2",
+    "08:30:  -1,+2b",
+    "a: 1,2.5",
+    "a: 99999999999999999999,99999999999999999999",
+  ] {
+    expect parse("{name}: 0,0") fails InvalidLine { number: 1, problem: :joined_routes }
+  }
+
+  for name in [
+    "1,2", "1,2: a", "a:", "a: 1,", "a: ,2", "a: 1, 2", "a: 1 ,2", "a: 1.5,2", "a: b 1,2", "a: -,2",
+    "a: 1,-", "a: +-1,2", "a: 1:,2",
+  ] {
+    expect parse("{name}: 0,0").map(route => route.name) == [name]
+  }
 }
