@@ -379,3 +379,13 @@ test "other names may have colons and commas, and #12 is still a comment" with s
       """)
   })
 }
+
+test "a carriage return ends a line, alone or with a line feed" with scenarios {
+  with_tool(() => {
+    expect run_command("group - --within 2", input: "# day 1\ra: 0,0 1,1\rb: 0,0 1,2\r").stdout
+        .lines()[0]
+      == "2 routes within 2: 1 group, 0 outliers"
+    expect run_command("group - --within 2", input: "# day 1\ra: 0,0 1,1\r\nb: 0,0\rc: 0,x\r")
+      == refused(1, "line 4: point 1 isn't X,Y with whole numbers from -10^18 to 10^18")
+  })
+}
