@@ -389,3 +389,49 @@ test "a carriage return ends a line, alone or with a line feed" with scenarios {
       == refused(1, "line 4: point 1 isn't X,Y with whole numbers from -10^18 to 10^18")
   })
 }
+
+table Ending      | text: Str {
+  line_feed       | "\n"
+  carriage_return | "\r"
+  both            | "\r\n"
+}
+
+type Content = blank | comment | route | mistake
+
+data Line { content: Content, ending: Ending }
+
+type Lines = List<Line> where it.size <= 10
+
+test "each line is skipped or read as one route, or else the run stops and names it" (
+  lines: Lines,
+  has_last_ending: Bool,
+) with scenarios {
+  var input = "", number = 0, names = List<Text>(), first_mistake: Int? = none
+  for at, line in lines {
+    var text: Text = match line.content {
+      :blank => ""
+      :comment => "#{at}: 0,0"
+      :route => "r{at}: 0,0"
+      :mistake => "r{at}:"
+    }
+
+    if has_last_ending or at < lines.size - 1 { text += line.ending.text }
+
+    // A line feed straight after a carriage return is part of that line's ending.
+    if not (text == "\n" and input.ends_with("\r")) { number += 1 }
+    if line.content is :route { names.push("r{at}") }
+    if line.content is :mistake { first_mistake = first_mistake else number }
+    input += text
+  }
+
+  with_tool(() => {
+    result = run_command("group - -w 0", input: input)
+    if first_mistake is some(wrong) {
+      expect result == refused(1, "line {wrong}: the route has no points")
+    } else {
+      plain = names.map(name => "{name}: 0,0\n").join("")
+      expect result == run_command("group - -w 0", input: plain)
+      expect result.stdout.words().first()?.to_int() == names.size
+    }
+  })
+}
