@@ -38,7 +38,7 @@ type UnknownRoute { name: Text }
 
 fn read_routes(file: cli.FileOrDash, close: Length?) -> List<Route> {
   var parsed = RouteFile()
-  io.reader_or_stdin(file.path()).each_line(line => parsed.add_line(line))
+  io.reader_or_stdin(file.path()).each_line(text => parsed.add_lines(text))
   var routes = parsed.routes
   if close is some(distance) {
     for edit route in routes { route.close(distance.limit()) }

@@ -38,7 +38,12 @@ pub fn RouteFile.new() -> RouteFile {
   RouteFile { routes: [], lines_by_name: Map(), line_count: 0 }
 }
 
-pub fn RouteFile.add_line(edit self, line: [u8]) {
+// Takes a line as std splits them, without its LF or CR LF. A CR that's left in it ends a line too.
+pub fn RouteFile.add_lines(edit self, text: [u8]) {
+  for line in text.split('\r') { @add_line(line) }
+}
+
+fn RouteFile.add_line(edit self, line: [u8]) {
   @line_count += 1
   content = line.trim()
   if content.is_empty() or content.starts_with("#") { return }

@@ -3,7 +3,7 @@ import ./route { Points }
 
 fn parse(text: [u8]) -> List<Route> {
   var file = RouteFile()
-  for line in text.split('\n') { file.add_line(line) }
+  for line in text.lines() { file.add_lines(line) }
   file.routes
 }
 
