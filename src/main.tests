@@ -435,3 +435,19 @@ test "each line is skipped or read as one route, or else the run stops and names
     }
   })
 }
+
+test "exports that each begin with a byte-order mark can be joined" with scenarios {
+  expected = printed("""
+    2 routes within 2: 1 group, 0 outliers
+
+    Group 1: 2 routes around a
+      b: 1 (squared 1) from a
+    """)
+  with_tool(() => {
+    bare = "\u{feff}a: 0,0 1,1\n\u{feff}b: 0,0 1,2\n"
+    expect run_command("compare - a b", input: bare).stdout.starts_with("b: 1 (squared 1) from a\n")
+
+    commented = "\u{feff}# day 1\ra: 0,0 1,1\r\u{feff}# day 2\r\n\u{feff}b: 0,0 1,2\r"
+    expect run_command("group - --within 2", input: commented) == expected
+  })
+}
