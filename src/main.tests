@@ -398,7 +398,16 @@ table Ending      | text: Str {
 
 type Content = blank | comment | route | mistake
 
-data Line { content: Content, ending: Ending }
+// An export may begin with a byte-order mark, and the one before it may have had nothing else, or
+// ended in spaces.
+table Lead    | text: Str {
+  nothing     | ""
+  mark        | "\u{feff}"
+  two_marks   | "\u{feff}\u{feff}"
+  spaced_mark | " \u{feff} "
+}
+
+data Line { lead: Lead, content: Content, ending: Ending }
 
 type Lines = List<Line> where it.size <= 10
 
@@ -408,7 +417,8 @@ test "each line is skipped or read as one route, or else the run stops and names
 ) with scenarios {
   var input = "", number = 0, names = List<Text>(), first_mistake: Int? = none
   for at, line in lines {
-    var text: Text = match line.content {
+    var text: Text = line.lead.text
+    text += match line.content {
       :blank => ""
       :comment => "#{at}: 0,0"
       :route => "r{at}: 0,0"
