@@ -45,7 +45,7 @@ pub fn RouteFile.add_lines(edit self, text: [u8]) {
 
 fn RouteFile.add_line(edit self, line: [u8]) {
   @line_count += 1
-  content = line.trim()
+  content = trimmed(line)
   if content.is_empty() or content.starts_with("#") { return }
 
   route = parse_route(content) catch problem { fail InvalidLine { number: @line_count, problem } }
@@ -55,6 +55,15 @@ fn RouteFile.add_line(edit self, line: [u8]) {
 
   @lines_by_name[route.name] = @line_count
   @routes.push(route)
+}
+
+const byte_order_mark = "\u{feff}"
+
+// Each export that was joined into the file may have brought a mark, even if it had no lines.
+fn trimmed(line: [u8]) -> [u8] {
+  var content = line.trim()
+  while content.strip_prefix(byte_order_mark) is some(rest) { content = rest.trim_start() }
+  content
 }
 
 fn parse_route(line: [u8]) -> Route {
