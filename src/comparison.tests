@@ -1,3 +1,4 @@
+import ./geometry { Point, max_coordinate }
 import ./model { Sketch, Trip }
 import ./route { Way }
 
@@ -105,6 +106,34 @@ test "no start in its direction would give the printed pairing fewer wide pairs"
     leash,
     tolerance,
   )
+}
+
+// The model only runs on a small grid, so this carries its verdicts to the rest of the plane.
+test "routes are paired alike wherever they lie, and at any scale" (
+  a: Trip,
+  b: Trip,
+  rules: Rules,
+  drawn_tolerance: u8,
+  offset: (Offset, Offset),
+) {
+  (first, second, tolerance) = (a.route(), b.route(), drawn_tolerance % 32)
+  small = compare(first, second, rules, matching.measure(first, second, rules), tolerance)
+
+  // Powers of two scale the total gaps exactly, so they break no ties.
+  (scale, (x, y)) = (each(1, 1 << 20, 1 << 56), each(offset, (5_000_000, 5_000_000)))
+  (one, other) = (moved(first, scale, x, y), moved(second, scale, x, y))
+  wider = i128(scale) * scale * tolerance
+  large = compare(one, other, rules, matching.measure(one, other, rules), wider)
+  expect (large.on_leash, large.off_leash) == (small.on_leash, small.off_leash)
+}
+
+type Offset = Int where -max_coordinate / 2 <= it <= max_coordinate / 2
+
+fn moved(route: Route, scale: Int, x: Int, y: Int) -> Route {
+  Route(route.name, route.points.map(point => Point {
+    x: scale * point.x + x,
+    y: scale * point.y + y,
+  }))
 }
 
 fn is_called_reversed(first: Route, second: Route, rules: Rules, tolerance: Square) -> Bool {

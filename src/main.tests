@@ -461,3 +461,27 @@ test "exports that each begin with a byte-order mark can be joined" with scenari
     expect run_command("group - --within 2", input: commented) == expected
   })
 }
+
+test "a detour at a loop's start isn't blamed on the next point at map coordinates" with scenarios {
+  routes = """
+    plan: 5000100,5000000 5000200,5000000 5000200,5000100 5000100,5000100 5000000,5000100 5000000,5000000 5000100,5000000
+    van: 5000200,5000000 5000200,5000100 5000100,5000100 5000000,5000100 5000000,5000000 5000100,4999100 5000200,5000000
+    """
+  with_tool(() => {
+    expect run_command("compare - plan van --within 10", input: routes) == printed("""
+      van: 900 (squared 810000) from plan, starting at its point 6
+      Not the same trip within 10.
+        departs at point 6, beside point 1 of plan
+          widest gap 900, from 6 (5000100,4999100) to 1 (5000100,5000000)
+
+      plan                 van                  gap
+      1 (5000100,5000000)  6 (5000100,4999100)  900
+      2 (5000200,5000000)  1 (5000200,5000000)  0
+      3 (5000200,5000100)  2 (5000200,5000100)  0
+      4 (5000100,5000100)  3 (5000100,5000100)  0
+      5 (5000000,5000100)  4 (5000000,5000100)  0
+      6 (5000000,5000000)  5 (5000000,5000000)  0
+      1 (5000100,5000000)  6 (5000100,4999100)  900
+      """)
+  })
+}
