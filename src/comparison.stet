@@ -144,6 +144,15 @@ fn tidiest(
     paired.fits(first, second, limits.leash) and paired.alignment.suits(first, second, rules)
   }
 
+  // It finds nothing only if no pairing in these directions keeps the limits, from any starts.
+  claim every other: Paired {
+    if other.alignment.suits(first, second, rules)
+        and directions.has(other.alignment.second.is_reversed)
+        and other.keeps(first, second, limits) {
+      result is not none
+    }
+  }
+
   chosen = try lineup.best(first, second, rules, directions, limits)
   paired_in(chosen.alignment, first, second, Limits { ..limits, most_wide: chosen.most_wide })
 }

@@ -7,6 +7,11 @@ spec fn can_keep(alignment: Alignment, first: Route, second: Route, limits: Limi
     and limits.can_be_kept(first.walked(alignment.first), second.walked(alignment.second))
 }
 
+spec fn Paired.keeps(self, first: Route, second: Route, limits: Limits) -> Bool {
+  @alignment.is_in_range(first, second)
+    and limits.are_kept(@pairs, first.walked(@alignment.first), second.walked(@alignment.second))
+}
+
 proof fn match_keeps_its_leash(
   first: Route,
   second: Route,
