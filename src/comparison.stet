@@ -128,10 +128,15 @@ fn tidied(known: Paired, first: Route, second: Route, rules: Rules, limits: Limi
 
   most_wide = known.pairs.count(pair => known.gap(pair, first, second) > limits.tolerance)
   directions: List<Bool> = if rules.may_reverse { [false, true] } else { [false] }
-  tidiest(first, second, rules, directions, Limits { ..limits, most_wide }) else known
+  bounded = Limits { ..limits, most_wide }
+  best = tidiest(first, second, rules, directions, bounded)
+  prove known.keeps(first, second, bounded)
+  prove best is not none
+  best else never
 }
 
-// The tidiest pairing that's within the limits, from any start in these directions.
+// The tidiest pairing that's within the limits, from any start in these directions. `most_wide` is
+// only for speed: if it rules out every pairing that fits the leash, the run stops.
 fn tidiest(
   first: Route,
   second: Route,
@@ -151,10 +156,24 @@ fn tidiest(
         and other.keeps(first, second, limits) {
       result is not none
     }
+  } by {
+    if other.keeps(first, second, limits) { keeps_to_its_distance(other, first, second, limits) }
   }
 
-  chosen = try lineup.best(first, second, rules, directions, limits)
-  paired_in(chosen.alignment, first, second, Limits { ..limits, most_wide: chosen.most_wide })
+  if lineup.best(first, second, rules, directions, limits) is some(chosen) {
+    found =
+      paired_in(chosen.alignment, first, second, Limits { ..limits, most_wide: chosen.most_wide })
+    if found is not none { return found }
+  }
+
+  // That search isn't proved to find what's there, so the proved one has to agree that nothing is.
+  for is_reversed in directions {
+    if matching.can_fit(first, second, rules, is_reversed, limits.leash) {
+      panic("the search for the tidiest pairing gave up, though a pairing fits the leash")
+    }
+  }
+
+  none
 }
 
 fn paired_in(alignment: Alignment, first: Route, second: Route, limits: Limits) -> Paired? {

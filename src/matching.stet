@@ -167,6 +167,26 @@ pub fn within(first: Route, second: Route, rules: Rules, limit: Square) -> Match
   in_direction(first, second, rules, true, to_beat - 1) else forward
 }
 
+// Whether the routes are within `limit` in one direction, from any starts that the rules allow.
+pub fn can_fit(
+  first: Route,
+  second: Route,
+  rules: Rules,
+  is_reversed: Bool,
+  limit: Square,
+) -> Bool {
+  proved require rules.may_reverse or not is_reversed
+  claim every ways: Alignment {
+    if not result and ways.suits(first, second, rules) and ways.second.is_reversed == is_reversed {
+      ways.distance(first, second) > limit
+    }
+  } by {
+    no_start_is_closer(first, second, rules, ways.first, ways.second)
+  }
+
+  in_direction(first, second, rules, is_reversed, limit) is not none
+}
+
 fn in_direction(
   first: Route,
   second: Route,

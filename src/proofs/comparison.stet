@@ -12,6 +12,14 @@ spec fn Paired.keeps(self, first: Route, second: Route, limits: Limits) -> Bool 
     and limits.are_kept(@pairs, first.walked(@alignment.first), second.walked(@alignment.second))
 }
 
+proof fn keeps_to_its_distance(paired: Paired, first: Route, second: Route, limits: Limits) {
+  require paired.keeps(first, second, limits)
+  claim paired.alignment.distance(first, second) <= limits.leash
+
+  (a, b) = (first.walked(paired.alignment.first), second.walked(paired.alignment.second))
+  pairing.no_leash_is_shorter(a, b, paired.pairs, limits.leash)
+}
+
 proof fn match_keeps_its_leash(
   first: Route,
   second: Route,

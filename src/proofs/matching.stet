@@ -17,7 +17,8 @@ pub proof fn no_walks_are_closer(first: Route, second: Route, rules: Rules, one:
 
 proof fn no_start_is_closer(first: Route, second: Route, rules: Rules, one: Way, other: Way) {
   require rules.allows(first, one) and rules.allows(second, other) and not one.is_reversed
-  claim distance(first, second, rules) <= frechet.distance(first.walked(one), second.walked(other))
+  claim least(first, second, rules, other.is_reversed, rules.starts_to_try(first, second))
+    <= frechet.distance(first.walked(one), second.walked(other))
 
   (a, b) = (first.walked(one), second.walked(other))
   if rules.start_count(second) == 1 {
@@ -33,9 +34,11 @@ proof fn no_start_is_closer(first: Route, second: Route, rules: Rules, one: Way,
 }
 
 proof fn is_tried(first: Route, second: Route, rules: Rules, is_reversed: Bool, start: Size) {
-  require start < rules.starts_to_try(first, second) and (rules.may_reverse or not is_reversed)
-  claim distance(first, second, rules)
-    <= rules.alignment(second, is_reversed, start).distance(first, second)
+  spec square = least(first, second, rules, is_reversed, rules.starts_to_try(first, second))
 
-  prove distance(first, second, rules) <= from_start(first, second, rules, is_reversed, start)
+  require start < rules.starts_to_try(first, second)
+
+  claim square <= rules.alignment(second, is_reversed, start).distance(first, second)
+
+  prove square <= from_start(first, second, rules, is_reversed, start)
 }
