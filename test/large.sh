@@ -18,6 +18,11 @@ awk 'BEGIN {
 test "$(sed -n 1p out)" = '5,000 routes within 10: 50 groups, 0 outliers'
 test "$(grep -c ': 100 routes around' out)" = 50
 
+# The same laps without their last points, in a file that has carriage returns and no line feed.
+sed 's/ [^ ]*$//' many | tr '\n' '\r' > unclosed
+"$PROGRAM" group unclosed --within 10 --close 200 > closed
+cmp out closed
+
 # A trip of 200,000 points, and the way back.
 awk 'BEGIN {
   printf "there:"; for (i = 0; i < 200000; i++) printf " %d,0", 10 * i
