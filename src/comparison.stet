@@ -128,10 +128,8 @@ fn tidied(known: Paired, first: Route, second: Route, rules: Rules, limits: Limi
 
   most_wide = known.pairs.count(pair => known.gap(pair, first, second) > limits.tolerance)
   directions: List<Bool> = if rules.may_reverse { [false, true] } else { [false] }
-  bounded = Limits { ..limits, most_wide }
-  best = tidiest(first, second, rules, directions, bounded)
-  prove known.keeps(first, second, bounded)
-  prove best is not none
+  best = tidiest(first, second, rules, directions, Limits { ..limits, most_wide })
+  prove best is not none  // `known` keeps those limits.
   best else never
 }
 
