@@ -45,8 +45,8 @@ There are none.
   has the same points both ways, as a there-and-back trip does. Of starts that are as good, the one
   nearest the other route's start is used.
 - Names are case-sensitive and can't repeat. They may have spaces, but no control characters.
-- In the check for joined routes, a whole number may have a sign and be of any size, and a tab counts
-  as a space.
+- In the check for joined routes, a whole number may have a sign and be of any size, and a tab
+  counts as a space.
 - Several byte-order marks at a line's start are all ignored, as is one after its leading spaces.
 - The first mistake in a file stops the run, and nothing is printed but the error. A file with no
   routes isn't a mistake.
