@@ -35,6 +35,19 @@ pub spec fn Paired.fits(self, first: Route, second: Route, leash: Int) -> Bool {
     )
 }
 
+fn Paired.wide_count(self, first: Route, second: Route, tolerance: Square) -> Int {
+  proved require @fits(first, second, max_square)
+  claim result == pairing.wide_count(
+    @pairs,
+    first.walked(@alignment.first),
+    second.walked(@alignment.second),
+    tolerance,
+  )
+
+  (a, b) = (first.walk(@alignment.first), second.walk(@alignment.second))
+  @pairs.count(pair => squared_gap(a[pair.first], b[pair.second]) > tolerance)
+}
+
 // Two loops end on the pair that they began with. If that's part of a departure, and the walk could
 // have begun outside it, then one departure is cut in two.
 pub spec fn Paired.cuts_a_departure(self, first: Route, second: Route, tolerance: Square) -> Bool {
@@ -126,10 +139,11 @@ fn tidied(known: Paired, first: Route, second: Route, rules: Rules, limits: Limi
   proved require known.alignment.suits(first, second, rules)
   claim result.fits(first, second, limits.leash) and result.alignment.suits(first, second, rules)
 
-  most_wide = known.pairs.count(pair => known.gap(pair, first, second) > limits.tolerance)
+  most_wide = known.wide_count(first, second, limits.tolerance)
   directions: List<Bool> = if rules.may_reverse { [false, true] } else { [false] }
-  best = tidiest(first, second, rules, directions, Limits { ..limits, most_wide })
-  prove best is not none  // `known` keeps those limits.
+  bounded = Limits { ..limits, most_wide }
+  best = tidiest(first, second, rules, directions, bounded)
+  prove known.keeps(first, second, bounded)  // So the search can't come back with nothing.
   best else never
 }
 
