@@ -15,10 +15,19 @@ There are none.
 7. With `--close`, every answer is the one that closing those routes in the file would give.
 8. Every line that's neither blank nor a comment is read as one route, or the run stops and names
    the line.
+9. With `--step`, every answer is the one that writing the added points into the file would give,
+   apart from the names of points.
+10. A trip gains the same points when it's driven backward, and a loop when it starts at another of
+    its recorded points.
+11. With `--step`, two routes that follow exactly the same lines, in order, are at most half the
+    step plus 1.5 apart, however sparsely they were recorded.
 
 ## Other rules
 - Points have two coordinates. Their range is set by squares having to fit in 128 bits.
 - A route at exactly the chosen distance is within it. That goes for its two ends and `--close` too.
+- Legs are measured between recorded points, and are cut once. So rounding can leave two neighbors a
+  little more than the step apart.
+- An added point stays even if it rounds onto its neighbor.
 - A group's representative is the first route in the file that isn't within the distance of an
   earlier representative. So a planner can put the planned routes first. This doesn't always give
   the fewest groups.
@@ -30,8 +39,10 @@ There are none.
 - An outlier is shown against the nearest representative that has members. If no trip is repeated,
   it's shown against the nearest other route. A tie goes to the earlier one.
 - Groups, members and outliers are listed in the file's order.
-- Points are numbered from 1 as the file has them. A loop's last point is its point 1 again, and a
-  stretch of a loop such as "points 7 to 2" runs on through point 1.
+- Recorded points are numbered from 1 as the file has them. A loop's last point is its point 1
+  again, and a stretch of a loop such as "points 7 to 2" runs on through point 1.
+- An added point's name follows the file's order, even when its route is matched reversed. A stretch
+  takes in the added points between its ends, and "every point" takes in all of them.
 - Departures have their own pairing, which has no leash and the fewest pairs over the chosen
   distance. The shortest leash would blur a detour, by dragging the other walker toward its far end.
   So a departure's widest gap can be more than the distance, and its pairs can differ from the
@@ -50,4 +61,7 @@ There are none.
 - Several byte-order marks at a line's start are all ignored, as is one after its leading spaces.
 - The first mistake in a file stops the run, and nothing is printed but the error. A file with no
   routes isn't a mistake.
+- Of the routes that would gain too many points, the first in the file is named, whichever `compare`
+  was given first. A mistake in the file, or an unknown route name, is reported ahead of that. The
+  points on a leg that `--close` added count toward the limit, but the closing point doesn't.
 - `compare` exits with 0 whether or not the routes are the same trip.

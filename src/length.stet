@@ -55,6 +55,27 @@ pub fn Length.root_of(square: Square) -> Length {
   Length { whole, thousandths: least(999, n => Length { whole, thousandths: n }.limit() >= square) }
 }
 
+// How far apart points may be before more are added between them.
+pub type Step = Length where it.whole >= 1, "must be at least 1"
+
+// Whether the root of `square` is at most this length, laid end to end `count` times.
+pub spec fn Length.covers_in(self, count: Int, square: Int) -> Bool {
+  scaled = count * (@whole * 1000 + @thousandths)
+  square * 1_000_000 <= scaled * scaled
+}
+
+// The fewest steps that cover the root of `square`.
+pub fn steps_in(square: Square, step: Step) -> Int {
+  claim result >= 0 and step.covers_in(result, square)
+  claim every fewer in 0..result { not step.covers_in(fewer, square) }
+
+  // Any number of steps is a whole number of thousandths, so rounding the root up loses nothing.
+  (root, stride) = (Length.root_of(square).in_thousandths(), step.in_thousandths())
+  Int((root + stride - 1) / stride)
+}
+
+fn Length.in_thousandths(self) -> i128 { i128(@whole) * 1000 + @thousandths }
+
 // Finds where `is_enough` turns true in `0..=most`, by bisection.
 fn least(most: Whole, is_enough: fn(Int) -> Bool) -> Int {
   var low = 0, high: Int = most

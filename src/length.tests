@@ -36,3 +36,26 @@ test "a root is the shortest length that's enough" (square: Square) {
     expect Length { whole: root.whole - 1, thousandths: 999 }.limit() < square
   }
 }
+
+fn steps_of(square: Square, text: Str) -> Int? {
+  steps_in(square, try Step.of(try Length.read(text)))
+}
+
+test "a length takes the fewest steps that cover it, decided exactly" {
+  expect steps_of(0, "1") == 0
+  expect steps_of(900, "10") == 3
+  expect steps_of(901, "10") == 4
+  expect steps_of(9, "1.5") == 2
+  expect steps_of(8, "1.414") == 3
+  expect steps_of(8, "1.415") == 2
+  expect steps_of(max_square / 2, "1000000000000000000") == 2
+  expect steps_of(max_square / 2 + 1, "1000000000000000000") == 3
+  expect steps_of(max_square / 2, "999999999999999999.999") == 3
+  expect steps_of(max_square, "1") == 2828427124746190098
+  expect steps_of(max_square, "9223372036854775807.999") == 1
+}
+
+test "a step is at least 1" {
+  expect steps_of(1, each("0", "0.999")) is none
+  expect steps_of(1, "1") == 1
+}
