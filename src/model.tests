@@ -1,5 +1,6 @@
 // A slow and obvious version of the spec, which calls none of the program's functions.
 import ./geometry { Point }
+import ./length { Length, Step }
 import ./matching { Rules }
 import ./route { Route }
 
@@ -119,4 +120,37 @@ pub fn root(square: Int) -> Text {
   below = (square * 1_000_000).isqrt()
   thousandths = if below * below == square * 1_000_000 { below } else { below + 1 }
   "{thousandths / 1000}.{(thousandths % 1000).zero_pad(3)}".without_trailing_zeros()
+}
+
+type Around = Int where -8 <= it <= 8
+
+pub type Spot = (Around, Around)
+
+// A step, in thousandths.
+pub type Stride = Int where 1000 <= it <= 9000
+
+pub fn written(thousandths: Int) -> Text {
+  "{thousandths / 1000}.{(thousandths % 1000).zero_pad(3)}"
+}
+
+// Only for passing to the program.
+pub fn step(thousandths: Int) -> Step {
+  Length.read(written(thousandths)) else panic("that's a length")
+}
+
+// The points that --step adds to a short leg.
+pub fn cuts(from: Point, to: Point, thousandths: Int) -> List<Point> {
+  var parts = 1
+  while gap(from, to) * 1_000_000 > (parts * thousandths).pow(2) { parts += 1 }
+  List.filled_by(parts - 1, at => Point {
+    x: nearest(from.x, to.x, at + 1, parts),
+    y: nearest(from.y, to.y, at + 1, parts),
+  })
+}
+
+// Tries every whole number between the two, from the largest down so that a half goes up.
+fn nearest(from: Int, to: Int, part: Int, parts: Int) -> Int {
+  wholes = List.filled_by((to - from).abs() + 1, below => max(from, to) - below)
+  wholes.min_by(whole => (whole * parts - from * (parts - part) - to * part).abs())
+    else panic("there's at least one")
 }

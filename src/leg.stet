@@ -1,0 +1,35 @@
+// The straight line from one recorded point to the next, and the points that --step adds along it.
+import ./geometry { Coordinate, Point, squared_gap }
+import ./length { Step }
+
+pub data Leg { from: Point, to: Point }
+
+// The fewest equal parts that are each no longer than the step.
+pub fn Leg.parts(self, step: Step) -> Int {
+  spec square = squared_gap(@from, @to)
+  claim result >= 1 and step.covers_in(result, square)
+  claim every fewer in 1..result { not step.covers_in(fewer, square) }
+
+  max(length.steps_in(squared_gap(@from, @to), step), 1)
+}
+
+// The point that's `part` of the leg's `parts` along it.
+pub fn Leg.cut(self, part: Size, parts: Size) -> Point {
+  require part <= parts and parts > 0
+  claim is_rounded(result.x, @from.x * parts + (@to.x - @from.x) * part, parts)
+  claim is_rounded(result.y, @from.y * parts + (@to.y - @from.y) * part, parts)
+
+  Point { x: between(@from.x, @to.x, part, parts), y: between(@from.y, @to.y, part, parts) }
+}
+
+// Whether `whole` is the nearest whole number to a fraction, or the larger if two are as near.
+spec fn is_rounded(whole: Int, numerator: Int, denominator: Int) -> Bool {
+  -denominator < 2 * (whole * denominator - numerator) <= denominator
+}
+
+fn between(from: Coordinate, to: Coordinate, part: Size, parts: Size) -> Coordinate {
+  require part <= parts and parts > 0
+
+  // None of std's rounding modes takes every half to the larger number.
+  from + Int((2 * i128(to - from) * part + parts).floor_div(2 * parts))
+}
