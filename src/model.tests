@@ -154,3 +154,15 @@ fn nearest(from: Int, to: Int, part: Int, parts: Int) -> Int {
   wholes.min_by(whole => (whole * parts - from * (parts - part) - to * part).abs())
     else panic("there's at least one")
 }
+
+// A short route's points under --step, each with its name.
+pub fn filled(recorded: [Point], thousandths: Int) -> List<(Text, Point)> {
+  var all = List<(Text, Point)>()
+  for at, point in recorded {
+    all.push(("{at + 1}", point))
+    added = cuts(point, recorded.get(at + 1) else break, thousandths)
+    for before, cut in added { all.push(("{at + 1}+{before + 1}/{added.size + 1}", cut)) }
+  }
+
+  all
+}

@@ -71,11 +71,11 @@ fn summary(first: Route, second: Route, compared: Comparison) -> Text {
   var text = "{second.name}: {Length.root_of(square)} (squared {square}) from {first.name}"
   if second_way.is_reversed { text += ", reversed" }
   if second_way.start > 0 {
-    text += ", starting at its point {number(second.index_at(second_way, 0))}"
+    text += ", starting at its point {label(second, second.index_at(second_way, 0))}"
   }
 
   if first_way.start > 0 {
-    text += ", starting at point {number(first.index_at(first_way, 0))} of {first.name}"
+    text += ", starting at point {label(first, first.index_at(first_way, 0))} of {first.name}"
   }
 
   text
@@ -87,7 +87,8 @@ fn departure_lines(first: Route, second: Route, compared: Comparison, limit: Squ
   paired = compared.off_leash else return ""
   var text = ""
   for departure in departures.of(paired, first, second, limit) {
-    text += "departs at {named(departure.own)}, beside {named(departure.beside)} of {first.name}\n"
+    (own, beside) = (named(second, departure.own), named(first, departure.beside))
+    text += "departs at {own}, beside {beside} of {first.name}\n"
 
     widest = departure.widest
     (own_point, partner) = (point(second, widest.second), point(first, widest.first))
@@ -97,10 +98,10 @@ fn departure_lines(first: Route, second: Route, compared: Comparison, limit: Squ
   text
 }
 
-fn named(points: Span) -> Text {
+fn named(route: Route, points: Span) -> Text {
   match points {
-    :one(index) => "point {number(index)}"
-    :between(from, to) => "points {number(from)} to {number(to)}"
+    :one(index) => "point {label(route, index)}"
+    :between(from, to) => "points {label(route, from)} to {label(route, to)}"
     :all => "every point"
   }
 }
@@ -122,8 +123,13 @@ fn pair_table(first: Route, second: Route, paired: Paired) -> Text {
 
 fn point(route: Route, index: Size) -> Text {
   place = route.points[index]
-  "{number(index)} ({place.x},{place.y})"
+  "{label(route, index)} ({place.x},{place.y})"
 }
 
-// People count a route's points from 1, in the order that the file has them.
-fn number(index: Size) -> Int { index + 1 }
+// People count a route's recorded points from 1, in the order that the file has them.
+fn label(route: Route, index: Size) -> Text {
+  match route.origin(index) {
+    :recorded(at) => "{at + 1}"
+    :added(after, part, parts) => "{after + 1}+{part}/{parts}"
+  }
+}

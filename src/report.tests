@@ -301,3 +301,33 @@ fn drive_round(name: Str, stops: [(Int, Int)], drive: Int) -> Route {
   drives = model.drives(Route(name, model.points(stops + [stops[0]])), Rules {})
   Route(name, drives[drive % drives.size])
 }
+
+test "a filled route has the model's points, by the model's names" (
+  sketch: model.Sketch,
+  thousandths: model.Stride,
+) {
+  route = Route("trip", model.drawn(sketch)).filled(model.step(thousandths))
+  expect List.filled_by(route.points.size, index => (label(route, index), route.points[index]))
+    == model.filled(model.drawn(sketch), thousandths)
+}
+
+test "a loop's last leg is named for its last numbered point, and a departure can run on from it" {
+  (plan, van) = (
+    Route("plan", model.points([(0, 0), (20, 0), (20, 20), (0, 20), (0, 0)])),
+    Route("van", model.points([(-6, -8), (20, 0), (20, 20), (0, 20), (-6, -8)])),
+  )
+
+  step = model.step(15_000)
+  expect unpadded(on_two(plan.filled(step), van.filled(step), Rules {}, whole(2)))[2..4] == [
+    "departs at points 4+1/2 to 1+1/2, beside points 4+1/2 to 1+1/2 of plan",
+    "widest gap 10, from 1 (-6,-8) to 1 (0,0)",
+  ]
+}
+
+test "a trip can start beside a point that was added to a loop" {
+  block = Route("block", model.points([(0, 0), (20, 0), (20, 20), (0, 0)]))
+  open = Route("open", model.points([(10, 0), (20, 0), (20, 20), (0, 0), (9, 0)]))
+  step = model.step(10_000)
+  expect on_two(block.filled(step), open.filled(step), Rules {}, none).lines()[0]
+    == "open: 1 (squared 1) from block, starting at point 1+1/2 of block"
+}

@@ -1,6 +1,8 @@
 // A recorded route, and the ways in which it can be walked.
 import ./frechet { is_closed, turned }
 import ./geometry { Point, Square, squared_gap }
+import ./leg { Leg }
+import ./length { Step }
 import ./outline { Outline }
 
 part proofs/route
@@ -11,6 +13,9 @@ pub type Route {
   pub readonly name: Text,
   pub readonly points: Points,
   pub readonly outline: Outline,
+
+  // Where each recorded point is in `points`. It's empty until the route is filled.
+  recorded: List<Size> = [],
 }
   claim @outline.is_around(@points)
 
@@ -35,6 +40,31 @@ pub fn Route.close(edit self, limit: Square) {
 
   (start, end) = (@points[0], @points[@points.size - 1])
   if start != end and squared_gap(start, end) <= limit { @points.push(start) }
+}
+
+// The route with a point added at each cut of its legs.
+pub fn Route.filled(self, step: Step) -> Route {
+  var points: List<Point> = [@points[0]], recorded: List<Size> = [0]
+  for at in 1..@points.size {
+    leg = Leg { from: @points[at - 1], to: @points[at] }
+    parts = leg.parts(step)
+    for part in 1..=parts { points.push(leg.cut(part, parts)) }
+    recorded.push(points.size - 1)
+  }
+
+  Route { name: @name, outline: Outline.around(points), points, recorded }
+}
+
+// Where a point is among the recorded ones, which are given by their indexes before filling.
+pub type Origin = recorded(Size) | added(after: Size, part: Size, parts: Size)
+
+pub fn Route.origin(self, index: Size) -> Origin {
+  require index < @points.size
+
+  if @recorded.is_empty() { return :recorded(index) }
+  at = @recorded.partition_point(place => place <= index) - 1
+  part = index - @recorded[at]
+  if part == 0 { :recorded(at) } else { :added(at, part, @recorded[at + 1] - @recorded[at]) }
 }
 
 // A loop can be walked from any of its points, and any other route only from its end.
