@@ -2,7 +2,8 @@
 import cli
 import io
 import system
-import ./length { Length }
+import ./filling { TooManyPoints }
+import ./length { Length, Step }
 import ./matching { Rules }
 import ./report
 import ./route { Route }
@@ -14,6 +15,7 @@ data Options {
   same_direction: Bool,  // don't match a trip with its reverse
   same_start: Bool,      // don't match a loop from another starting point
   close: Length?,        // make a loop of any route that ends this near its start
+  step: Step?,           // add points along any leg that's longer than this
   command: Command,
 }
 
@@ -30,7 +32,10 @@ data Compare {
   within: Length?,  // also say whether they're the same trip
 }
 
-Options is cli.Cli { close as "--close DISTANCE", command as "COMMAND" }
+Options is cli.Cli {
+  close as "--close DISTANCE", step as "--step DISTANCE", command as "COMMAND"
+}
+
 Group is cli.Cli { within as "-w --within DISTANCE", pairs as "-p --pairs" }
 Compare is cli.Cli { within as "-w --within DISTANCE" }
 
@@ -51,15 +56,25 @@ fn named(routes: [Route], name: Str) -> read Route {
   routes.first_where(route => route.name == name) else fail UnknownRoute { name }
 }
 
+// Leaves just these routes, in the file's order, or fails if one isn't there.
+fn keep_named(edit routes: List<Route>, names: [Text]) {
+  for name in names { _ = named(routes, name) }
+  routes.retain(route => names.has(route.name))
+}
+
 fn run(options: Options) -> Text {
   rules = Rules { may_reverse: not options.same_direction, may_move_start: not options.same_start }
   match options.command {
     :group(file, group) => {
       settings = report.Settings { rules, within: group.within, shows_pairs: group.pairs }
-      report.on_groups(read_routes(file, options.close), settings)
+      var routes = read_routes(file, options.close)
+      if options.step is some(step) { filling.fill(edit routes, step) }
+      report.on_groups(routes, settings)
     }
     :compare(file, first, second, compare) => {
-      routes = read_routes(file, options.close)
+      var routes = read_routes(file, options.close)
+      keep_named(edit routes, [first, second])
+      if options.step is some(step) { filling.fill(edit routes, step) }
       report.on_two(named(routes, first), named(routes, second), rules, compare.within)
     }
   }
@@ -76,6 +91,7 @@ fn main() -> u8 {
     return match e {
       InvalidLine(line) => report_error(1, line.message())
       UnknownRoute(unknown) => report_error(2, "no route is named \"{unknown.name}\"")
+      TooManyPoints(route) => report_error(2, route.message())
       io.Error(reason) => report_error(2, "{reason}")
     }
   }
