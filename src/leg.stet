@@ -6,11 +6,11 @@ pub data Leg { from: Point, to: Point }
 
 // The fewest equal parts that are each no longer than the step.
 pub fn Leg.parts(self, step: Step) -> Int {
-  spec square = squared_gap(@from, @to)
-  claim result >= 1 and step.covers_in(result, square)
-  claim every fewer in 1..result { not step.covers_in(fewer, square) }
+  claim result >= 1 and step.covers_in(result, squared_gap(@from, @to))
+  claim every fewer in 1..result { not step.covers_in(fewer, squared_gap(@from, @to)) }
 
-  max(length.steps_in(squared_gap(@from, @to), step), 1)
+  square = squared_gap(@from, @to)
+  if square <= step.limit() { 1 } else { length.steps_in(square, step) }
 }
 
 // The point that's `part` of the leg's `parts` along it.

@@ -48,8 +48,9 @@ pub fn Route.filled(self, step: Step) -> Route {
   for at in 1..@points.size {
     leg = Leg { from: @points[at - 1], to: @points[at] }
     parts = leg.parts(step)
-    for part in 1..=parts { points.push(leg.cut(part, parts)) }
-    recorded.push(points.size - 1)
+    for part in 1..parts { points.push(leg.cut(part, parts)) }
+    recorded.push(points.size)
+    points.push(leg.to)
   }
 
   Route { name: @name, outline: Outline.around(points), points, recorded }
