@@ -675,3 +675,70 @@ test "a step under 1 is refused" with scenarios {
       == refused(2, "--step: must be at least 1 (see --help)")
   })
 }
+
+// The words of a report on routes named r0, r1 and so on, with `name` given each point's route and
+// number. It leaves out the padding, which depends on how long the names are.
+fn renamed(text: Str, name: fn(Int, Int) -> Text) -> List<Text> {
+  var lines = List<Text>(), first = 0, second = 0
+  for line in text.lines() {
+    words = line.words().list()
+    routes = words.filter_map(word => word.strip_prefix("r")?.trim_chars(ascii_set(":,")).to_int())
+    if line.contains("squared") { (second, first) = (routes[0], routes[1]) }
+
+    var new_words = List<Text>()
+    for at, word in words {
+      (before, after) = (words.get(at - 1) else "", words.get(at + 1) else "")
+      is_point = after.starts_with("(") and not after.contains("squared")
+        or before is "point" | "points" | "to"
+      is_first = match words[0] {
+        "departs" => words[..at].has("beside")
+        "widest" => before == "to"
+        else => at == 0 or after == "of"
+      }
+
+      (digits, comma) = word.cut(',')
+      new_words.push(
+        if is_point and digits.to_int() is some(number) {
+          name(if is_first { first } else { second }, number) + if comma is none { "" } else { "," }
+        } else {
+          word
+        }
+      )
+    }
+
+    lines.push(new_words.join(" "))
+  }
+
+  lines
+}
+
+type Halves = Int where 2 <= it <= 10
+
+test "--step gives the answers that writing the added points into the file does" (
+  sketches: [Sketch; 3],
+  halves: Halves,
+  closes: Bool,
+  rules: Rules,
+) with scenarios {
+  var recorded = "", by_hand = "", names = List<List<Text>>()
+  for at, sketch in sketches {
+    var points = model.drawn(sketch)
+    recorded += "r{at}: {points.map(point => "{point.x},{point.y}").join(" ")}\n"
+    if closes and 0 < model.gap(points[0], points[points.size - 1]) <= 25 { points.push(points[0]) }
+    filled = model.filled(points, 500 * halves)
+    by_hand += "r{at}: {filled.map(((_, point)) => "{point.x},{point.y}").join(" ")}\n"
+    names.push(filled.map(((name, _)) => name))
+  }
+
+  var command = "{each("group - --pairs", "compare - r2 r0")} --within 2"
+  if not rules.may_reverse { command += " --same-direction" }
+  if not rules.may_move_start { command += " --same-start" }
+  options = "--step {model.written(500 * halves)}{if closes { " --close 5" } else { "" }}"
+  with_tool(() => {
+    expected = run_command(command, input: by_hand)
+    result = run_command("{command} {options}", input: recorded)
+    expect (expected.exit_code, result.exit_code) == (0, 0)
+    expect result.stdout.lines().map(line => line.words().list().join(" "))
+      == renamed(expected.stdout, (route, number) => names[route][number - 1])
+  })
+}
