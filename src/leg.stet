@@ -14,12 +14,18 @@ pub fn Leg.parts(self, step: Step) -> Int {
 }
 
 // The point that's `part` of the leg's `parts` along it.
-pub fn Leg.cut(self, part: Size, parts: Size) -> Point {
-  require part <= parts and parts > 0
+pub fn Leg.cut(self, part: Int, parts: Int) -> Point {
+  require 0 <= part <= parts and parts > 0
   claim is_rounded(result.x, @from.x * parts + (@to.x - @from.x) * part, parts)
   claim is_rounded(result.y, @from.y * parts + (@to.y - @from.y) * part, parts)
 
   Point { x: between(@from.x, @to.x, part, parts), y: between(@from.y, @to.y, part, parts) }
+}
+
+// The points that are added, in order.
+pub spec fn Leg.cuts(self, step: Step) -> [Point] {
+  parts = @parts(step)
+  range_list(1, parts).map(part => @cut(part, parts))
 }
 
 // Whether `whole` is the nearest whole number to a fraction, or the larger if two are as near.
@@ -27,8 +33,8 @@ spec fn is_rounded(whole: Int, numerator: Int, denominator: Int) -> Bool {
   -denominator < 2 * (whole * denominator - numerator) <= denominator
 }
 
-fn between(from: Coordinate, to: Coordinate, part: Size, parts: Size) -> Coordinate {
-  require part <= parts and parts > 0
+fn between(from: Coordinate, to: Coordinate, part: Int, parts: Int) -> Coordinate {
+  require 0 <= part <= parts and parts > 0
 
   // None of std's rounding modes takes every half to the larger number.
   from + Int((2 * i128(to - from) * part + parts).floor_div(2 * parts))

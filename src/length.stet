@@ -66,12 +66,31 @@ pub spec fn Length.covers_in(self, count: Int, square: Int) -> Bool {
 
 // The fewest steps that cover the root of `square`.
 pub fn steps_in(square: Square, step: Step) -> Int {
-  claim result >= 0 and step.covers_in(result, square)
-  claim every fewer in 0..result { not step.covers_in(fewer, square) }
+  claim result >= 0
+  claim step.covers_in(result, square) by { rounding_loses_nothing(square, step, result) }
+  claim every fewer in 0..result { not step.covers_in(fewer, square) } by {
+    rounding_loses_nothing(square, step, fewer)
+  }
 
-  // Any number of steps is a whole number of thousandths, so rounding the root up loses nothing.
   (root, stride) = (Length.root_of(square).in_thousandths(), step.in_thousandths())
   Int((root + stride - 1) / stride)
+}
+
+// Any number of steps is a whole number of thousandths, so it covers a root just when it covers
+// that root rounded up.
+proof fn rounding_loses_nothing(square: Square, step: Step, count: Int) {
+  spec root = Length.root_of(square).in_thousandths()
+  spec reach = count * step.in_thousandths()
+
+  require count >= 0
+
+  claim step.covers_in(count, square) == (reach >= root)
+
+  if reach < root {
+    prove not Length { whole: reach / 1000, thousandths: reach % 1000 }.covers(square)
+  } else {
+    prove reach * reach >= root * root
+  }
 }
 
 fn Length.in_thousandths(self) -> i128 { i128(@whole) * 1000 + @thousandths }

@@ -42,10 +42,23 @@ pub fn Route.close(edit self, limit: Square) {
   if start != end and squared_gap(start, end) <= limit { @points.push(start) }
 }
 
+// Every recorded point, with the cuts of each leg between its ends.
+pub spec fn with_cuts(points: [Point], step: Step) -> [Point] {
+  decreases points.size
+
+  if points.size <= 1 { return points }
+  leg = Leg { from: points[points.size - 2], to: points[points.size - 1] }
+  with_cuts(points[..points.size - 1], step) + leg.cuts(step) + [leg.to]
+}
+
 // The route with a point added at each cut of its legs.
 pub fn Route.filled(self, step: Step) -> Route {
+  claim result.name == @name and result.points == with_cuts(@points, step)
+
   var points: List<Point> = [@points[0]], recorded: List<Size> = [0]
   for at in 1..@points.size {
+    invariant points == with_cuts(@points[..at], step)
+
     leg = Leg { from: @points[at - 1], to: @points[at] }
     parts = leg.parts(step)
     for part in 1..parts { points.push(leg.cut(part, parts)) }
