@@ -1,7 +1,10 @@
 // Fills in the legs of the routes that are to be measured, unless one would grow too much.
+import ./geometry { Point }
 import ./leg { Leg }
 import ./length { Step }
-import ./route { Route }
+import ./route { Route, with_cuts }
+
+part proofs/filling
 
 const max_gain = 20_000
 
@@ -28,4 +31,30 @@ fn gain(route: Route, step: Step) -> i128 {
   }
 
   total
+}
+
+// A trip gains the same points when it's driven backward.
+pub proof fn when_driven_backward(route: Route, back: Route, step: Step) {
+  require back.points == route.points.reversed()
+  claim back.filled(step).points == route.filled(step).points.reversed()
+
+  reverses(route.points, step)
+}
+
+// A loop gains the same points when it starts at another of its recorded points.
+pub proof fn when_started_elsewhere(route: Route, moved: Route, step: Step, start: Size) {
+  spec last = route.points.size - 1
+  spec filled = route.filled(step).points
+  spec skipped = with_cuts(route.points[..start + 1], step).size - 1
+
+  require route.points[0] == route.points[last] and start < last
+  require moved.points == route.points[start..last] + route.points[..start + 1]
+
+  claim 0 <= skipped < filled.size - 1
+  claim moved.filled(step).points == filled[skipped..filled.size - 1] + filled[..skipped + 1]
+
+  splits_at(route.points, step, start)
+  splits_at(moved.points, step, last - start)
+  prove moved.points[..last - start + 1] == route.points[start..]
+  prove moved.points[last - start..] == route.points[..start + 1]
 }

@@ -28,6 +28,16 @@ pub spec fn Leg.cuts(self, step: Step) -> [Point] {
   range_list(1, parts).map(part => @cut(part, parts))
 }
 
+// A leg has the same cuts from either end.
+pub proof fn reverses(leg: Leg, step: Step) {
+  spec back = Leg { from: leg.to, to: leg.from }
+  claim back.cuts(step) == leg.cuts(step).reversed()
+
+  parts = leg.parts(step)
+  prove back.parts(step) == parts
+  prove every part in 1..parts { back.cut(part, parts) == leg.cut(parts - part, parts) }
+}
+
 // Whether `whole` is the nearest whole number to a fraction, or the larger if two are as near.
 spec fn is_rounded(whole: Int, numerator: Int, denominator: Int) -> Bool {
   -denominator < 2 * (whole * denominator - numerator) <= denominator

@@ -45,6 +45,8 @@ pub fn Route.close(edit self, limit: Square) {
 // Every recorded point, with the cuts of each leg between its ends.
 pub spec fn with_cuts(points: [Point], step: Step) -> [Point] {
   decreases points.size
+  claim result.size >= points.size
+  claim result.first() == points.first() and result.last() == points.last()
 
   if points.size <= 1 { return points }
   leg = Leg { from: points[points.size - 2], to: points[points.size - 1] }
