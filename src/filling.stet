@@ -14,7 +14,26 @@ pub fn TooManyPoints.message(self) -> Text {
   "the route \"{@name}\" would gain more than {max_gain.with_commas()} points, so try a larger --step"
 }
 
+spec fn is_over_the_limit(route: Route, step: Step) -> Bool {
+  with_cuts(route.points, step).size > route.points.size + 20_000
+}
+
 pub fn fill(edit routes: [Route], step: Step) {
+  spec before = old routes
+  claim fails == any route in before { is_over_the_limit(route, step) }
+  claim every at, route in before {
+    if is_over_the_limit(route, step)
+        and every earlier in 0..at { not is_over_the_limit(before[earlier], step) } {
+      fails TooManyPoints { name } and name == route.name
+    }
+  }
+
+  claim if succeeds {
+    every at, route in before {
+      routes[at].name == route.name and routes[at].points == with_cuts(route.points, step)
+    }
+  }
+
   // All are counted before any is filled, so that a refusal never waits for that time or memory.
   if routes.first_where(route => gain(route, step) > max_gain) is some(route) {
     fail TooManyPoints { name: route.name }
@@ -25,8 +44,12 @@ pub fn fill(edit routes: [Route], step: Step) {
 
 // How many points filling would add. A few of the longest legs would overflow an Int.
 fn gain(route: Route, step: Step) -> i128 {
+  claim result == with_cuts(route.points, step).size - route.points.size
+
   var total: i128 = 0
   for at in 1..route.points.size {
+    invariant total == with_cuts(route.points[..at], step).size - at
+
     total += Leg { from: route.points[at - 1], to: route.points[at] }.parts(step) - 1
   }
 
