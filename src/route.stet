@@ -56,10 +56,12 @@ pub spec fn with_cuts(points: [Point], step: Step) -> [Point] {
 // The route with a point added at each cut of its legs.
 pub fn Route.filled(self, step: Step) -> Route {
   claim result.name == @name and result.points == with_cuts(@points, step)
+  claim every index in 0..result.points.size { result.origin(index).leads_to(index, @points, step) }
 
   var points: List<Point> = [@points[0]], recorded: List<Size> = [0]
   for at in 1..@points.size {
     invariant points == with_cuts(@points[..at], step)
+    invariant recorded.size == at and every k in 0..at { recorded[k] == place_of(k, @points, step) }
 
     leg = Leg { from: @points[at - 1], to: @points[at] }
     parts = leg.parts(step)
@@ -73,6 +75,24 @@ pub fn Route.filled(self, step: Step) -> Route {
 
 // Where a point is among the recorded ones, which are given by their indexes before filling.
 pub type Origin = recorded(Size) | added(after: Size, part: Size, parts: Size)
+
+// Where a recorded point is once its route is filled.
+spec fn place_of(at: Int, points: [Point], step: Step) -> Int {
+  require 0 <= at < points.size
+
+  with_cuts(points[..at + 1], step).size - 1
+}
+
+// Whether someone who counts along the filled route from this origin comes to `index`.
+spec fn Origin.leads_to(self, index: Int, points: [Point], step: Step) -> Bool {
+  match self {
+    :recorded(at) => at < points.size and index == place_of(at, points, step)
+    :added(after, part, parts) => after < points.size - 1
+      and parts == Leg { from: points[after], to: points[after + 1] }.parts(step)
+      and 0 < part < parts
+      and index == place_of(after, points, step) + part
+  }
+}
 
 pub fn Route.origin(self, index: Size) -> Origin {
   require index < @points.size
