@@ -63,3 +63,23 @@ printf 'low: -%s,-%s\nhigh: %s,%s\n' $far $far $far $far > corners
 test "$(sed -n 1p out)" = '2 routes within 2828427124746190097.604: 1 group, 0 outliers'
 "$PROGRAM" group corners --within 2828427124746190097.603 > out
 test "$(sed -n 1p out)" = '2 routes within 2828427124746190097.603: 0 groups, 2 outliers'
+
+# A plan of corners and a drive the other way round it, which each gain the most that --step allows.
+cat > most <<END
+plan: 0,0 5001,0 5001,5001 0,5001 0,0
+van: 5001,5002 5001,1 0,1 0,5002 5001,5002
+END
+"$PROGRAM" compare most plan van --within 1 --step 1 > out
+test "$(sed -n 1p out)" = 'van: 1 (squared 1) from plan, reversed, starting at its point 3'
+test "$(sed 1,4d out | cut -d ' ' -f 1 | sort -u | wc -l)" -eq 20004
+
+# One point more is refused at once, though filling the routes before it would take 32 GB.
+awk 'BEGIN {
+  for (route = 0; route < 100000; route++) printf "r%d: 0,%d 20001,%d\n", route, route, route
+  print "glitch: 0,0 20002,0"
+}' > glitch
+code=0
+timeout 10 "$PROGRAM" group glitch --within 1 --step 1 > out 2> err || code=$?
+test "$code" = 2
+test ! -s out
+grep -q '"glitch" would gain more than 20,000 points' err
