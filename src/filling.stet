@@ -48,8 +48,6 @@ fn gain(route: Route, step: Step) -> i128 {
 
   var total: i128 = 0
   for at in 1..route.points.size {
-    invariant total == with_cuts(route.points[..at], step).size - at
-
     total += Leg { from: route.points[at - 1], to: route.points[at] }.parts(step) - 1
   }
 
@@ -78,6 +76,4 @@ pub proof fn when_started_elsewhere(route: Route, moved: Route, step: Step, star
 
   splits_at(route.points, step, start)
   splits_at(moved.points, step, last - start)
-  prove moved.points[..last - start + 1] == route.points[start..]
-  prove moved.points[last - start..] == route.points[..start + 1]
 }

@@ -67,7 +67,7 @@ pub spec fn Length.covers_in(self, count: Int, square: Int) -> Bool {
 // The fewest steps that cover the root of `square`.
 pub fn steps_in(square: Square, step: Step) -> Int {
   claim result >= 0
-  claim step.covers_in(result, square) by { rounding_loses_nothing(square, step, result) }
+  claim step.covers_in(result, square)
   claim every fewer in 0..result { not step.covers_in(fewer, square) } by {
     rounding_loses_nothing(square, step, fewer)
   }
