@@ -11,7 +11,8 @@ const max_gain = 20_000
 pub data TooManyPoints { name: Text }
 
 pub fn TooManyPoints.message(self) -> Text {
-  "the route \"{@name}\" would gain more than {max_gain.with_commas()} points, so try a larger --step"
+  most = max_gain.with_commas()
+  "the route \"{@name}\" would gain more than {most} points, so try a larger --step"
 }
 
 spec fn is_over_the_limit(route: Route, step: Step) -> Bool {
