@@ -166,3 +166,26 @@ pub fn filled(recorded: [Point], thousandths: Int) -> List<(Text, Point)> {
 
   all
 }
+
+// A distance for --spike, in halves, so that gaps on the small grid are often exactly that long.
+pub type Reach = Int where 0 <= it <= 12
+
+// Each spike of a short route: its number, and where it goes.
+pub fn spikes(recorded: [Point], halves: Int) -> List<(Int, Point)> {
+  is_loop = recorded.size > 1 and recorded.first() == recorded.last()
+  stops = if is_loop { recorded[..recorded.size - 1] } else { recorded }
+  var all = List<(Int, Point)>()
+  for at, point in stops {
+    (earlier, later) = (at - 1, at + 1)
+    before = stops.get(if is_loop { earlier.floor_mod(stops.size) } else { earlier }) else continue
+    after = stops.get(if is_loop { later % stops.size } else { later }) else continue
+    is_within = [gap(point, before), gap(point, after), gap(before, after)].map(
+      square => 4 * square <= halves * halves
+    )
+    if is_within != [false, false, true] { continue }
+    halfway = Point { x: nearest(before.x, after.x, 1, 2), y: nearest(before.y, after.y, 1, 2) }
+    all.push((at + 1, halfway))
+  }
+
+  all
+}

@@ -1,0 +1,40 @@
+import ./model { Reach, Sketch }
+
+// The number of each spike, and where it goes.
+fn found(points: [(Int, Int)], limit: Square) -> List<(Int, (Int, Int))> {
+  find(Route("trip", model.points(points)), limit)
+    .map(spike => (spike.index + 1, (Int(spike.to.x), Int(spike.to.y))))
+}
+
+test "a spike is over the distance from both neighbors, which are within it of each other" {
+  expect found([(0, 0), (0, 50), (6, 8)], 100) == [(2, (3, 4))]
+  expect found([(0, 0), (0, 50), (10, 1)], 100) == []
+  expect found([(0, 0), (0, 10), (0, -1)], 100) == []
+  expect found([(0, -1), (0, 10), (0, 0)], 100) == []
+  expect found([(0, 0), (1, 10), (0, -1)], 100) == [(2, (0, 0))]
+}
+
+test "a trip's ends aren't spikes, and nor are two stray points that are near each other" {
+  expect found([(900, 900), (0, 0), (1, 0), (2, 0), (-900, 900)], 100) == []
+  expect found([(0, 0), (900, 900), (901, 900), (1, 0)], 100) == []
+  expect found([(0, 0), (900, 900)], 100) == []
+  expect found([(0, 0)], 0) == []
+}
+
+test "a loop's start can be a spike, and is found once" {
+  expect found([(900, 900), (0, 0), (5, 5), (0, 8), (900, 900)], 100) == [(1, (0, 4))]
+  expect found([(0, 0), (900, 0), (0, 0)], 100) == [(1, (900, 0)), (2, (0, 0))]
+  expect found([(0, 0), (0, 0)], 0) == []
+}
+
+fn sketched(sketch: Sketch, is_closed: Bool) -> Route {
+  Route("trip", model.drawn(sketch) + model.points(if is_closed { [sketch[0]] } else { [] }))
+}
+
+test "a route's spikes are the model's" (sketch: Sketch, is_closed: Bool, halves: Reach) {
+  route = sketched(sketch, is_closed)
+  expect find(route, halves * halves / 4)
+    == model.spikes(route.points, halves).map(((number, to)) => {
+      Spike { name: "trip", index: number - 1, from: route.points[number - 1], to }
+    })
+}
