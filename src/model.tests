@@ -189,3 +189,11 @@ pub fn spikes(recorded: [Point], halves: Int) -> List<(Int, Point)> {
 
   all
 }
+
+// A short route's points once its spikes are moved.
+pub fn corrected(recorded: [Point], halves: Int) -> List<Point> {
+  var all = copy recorded
+  for (number, to) in spikes(recorded, halves) { all[number - 1] = to }
+  if recorded.first() == recorded.last() { all[all.size - 1] = all[0] }
+  all
+}

@@ -6,6 +6,25 @@ import ./route { Route }
 // `name` is its route's, and `index` is its place among that route's recorded points.
 pub data Spike { name: Text, index: Size, from: Point, to: Point }
 
+// Moves the spikes of routes that haven't been filled, and lists them in order.
+pub fn correct(edit routes: [Route], limit: Square) -> List<Spike> {
+  var moved = List<Spike>()
+  for edit route in routes {
+    found = find(route, limit)
+    if not found.is_empty() { route = corrected(route, limit) }
+    moved.append(found)
+  }
+
+  moved
+}
+
+// Each point is judged by its neighbors as they were recorded, even if those are moved too.
+fn corrected(route: Route, limit: Square) -> Route {
+  points =
+    List.filled_by(route.points.size, at => destination(route, at, limit) else route.points[at])
+  Route(route.name, points)
+}
+
 // In the route's order. A loop's last point is its first again, so it isn't listed by itself.
 fn find(route: Route, limit: Square) -> List<Spike> {
   var found = List<Spike>()

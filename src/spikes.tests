@@ -1,3 +1,4 @@
+import ./matching { Rules }
 import ./model { Reach, Sketch }
 
 // The number of each spike, and where it goes.
@@ -37,4 +38,38 @@ test "a route's spikes are the model's" (sketch: Sketch, is_closed: Bool, halves
     == model.spikes(route.points, halves).map(((number, to)) => {
       Spike { name: "trip", index: number - 1, from: route.points[number - 1], to }
     })
+}
+
+test "every spike is found before any is moved, and none is looked for afterward" {
+  var routes = [Route("zig", model.points([(0, 0), (100, 0), (0, 2), (100, 4), (0, 6)]))]
+  expect correct(edit routes, 25).map(spike => spike.index + 1) == [2, 3, 4]
+  expect routes[0].points == model.points([(0, 0), (0, 1), (100, 2), (0, 4), (0, 6)])
+}
+
+test "corrected routes are the model's, and each point that moved is listed once" (
+  drawn: [(Sketch, Bool); 3],
+  halves: Reach,
+) {
+  recorded = drawn.map(((sketch, is_closed)) => sketched(sketch, is_closed))
+  var routes = copy recorded, changes = List<Spike>()
+  listed = correct(edit routes, halves * halves / 4)
+  for at, route in recorded {
+    expect routes[at] == Route("trip", model.corrected(route.points, halves))
+    for index, from in route.points {
+      (to, is_start_again) = (routes[at].points[index], index == route.points.size - 1)
+      if to != from and not is_start_again { changes.push(Spike { name: "trip", index, from, to }) }
+    }
+  }
+
+  expect listed == changes
+}
+
+test "a route is corrected alike, however it's driven" (
+  sketch: Sketch,
+  is_closed: Bool,
+  halves: Reach,
+) {
+  var routes = model.drives(sketched(sketch, is_closed), Rules {}).map(drive => Route("van", drive))
+  _ = correct(edit routes, halves * halves / 4)
+  expect routes.map(route => copy route.points[..]) == model.drives(routes[0], Rules {})
 }
