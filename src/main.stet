@@ -8,6 +8,7 @@ import ./matching { Rules }
 import ./report
 import ./route { Route }
 import ./route_file { InvalidLine, RouteFile }
+import ./spikes { Spike }
 
 // Finds which recorded routes are the same trip, by their discrete Fréchet distance.
 // FILE has a route on each line, as in "monday: 0,0 10,0 10,5". Write - for standard input.
@@ -15,6 +16,7 @@ data Options {
   same_direction: Bool,  // don't match a trip with its reverse
   same_start: Bool,      // don't match a loop from another starting point
   close: Length?,        // make a loop of any route that ends this near its start
+  spike: Length?,        // put back any lone point that strays farther than this
   step: Step?,           // add points along any leg that's longer than this
   command: Command,
 }
@@ -33,7 +35,10 @@ data Compare {
 }
 
 Options is cli.Cli {
-  close as "--close DISTANCE", step as "--step DISTANCE", command as "COMMAND"
+  close as "--close DISTANCE"
+  spike as "--spike DISTANCE"
+  step as "--step DISTANCE"
+  command as "COMMAND"
 }
 
 Group is cli.Cli { within as "-w --within DISTANCE", pairs as "-p --pairs" }
@@ -62,20 +67,33 @@ fn keep_named(edit routes: List<Route>, names: [Text]) {
   routes.retain(route => names.has(route.name))
 }
 
+// Moves the spikes of the routes that are to be measured, and then fills in their legs.
+fn prepare(edit routes: [Route], options: Options) -> List<Spike> {
+  moved = if options.spike is some(distance) {
+    spikes.correct(edit routes, distance.limit())
+  } else {
+    []
+  }
+
+  if options.step is some(step) { filling.fill(edit routes, step) }
+  moved
+}
+
 fn run(options: Options) -> Text {
   rules = Rules { may_reverse: not options.same_direction, may_move_start: not options.same_start }
   match options.command {
     :group(file, group) => {
       settings = report.Settings { rules, within: group.within, shows_pairs: group.pairs }
       var routes = read_routes(file, options.close)
-      if options.step is some(step) { filling.fill(edit routes, step) }
-      report.on_groups(routes, settings)
+      moved = prepare(edit routes, options)
+      report.on_groups(routes, settings) + report.on_spikes(moved)
     }
     :compare(file, first, second, compare) => {
       var routes = read_routes(file, options.close)
       keep_named(edit routes, [first, second])
-      if options.step is some(step) { filling.fill(edit routes, step) }
+      moved = prepare(edit routes, options)
       report.on_two(named(routes, first), named(routes, second), rules, compare.within)
+        + report.on_spikes(moved)
     }
   }
 }

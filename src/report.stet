@@ -2,13 +2,14 @@
 import unicode
 import ./comparison { Comparison, Paired }
 import ./departures
-import ./geometry { Square, max_square }
+import ./geometry { Point, Square, max_square }
 import ./length { Length }
 import ./links
 import ./listing { Listing }
 import ./matching { Match, Rules }
 import ./route { Route }
 import ./span { Span }
+import ./spikes { Spike }
 
 pub fn on_two(first: Route, second: Route, rules: Rules, within: Length?) -> Text {
   found = matching.measure(first, second, rules)
@@ -47,6 +48,18 @@ pub fn on_groups(routes: [Route], settings: Settings) -> Text {
       some(nearest) => entry(routes[nearest.index], route, nearest.found, settings)
       none => "{route.name}: there's no other route"
     })
+  }
+
+  text
+}
+
+// The end of either report.
+pub fn on_spikes(moved: [Spike]) -> Text {
+  if moved.is_empty() { return "" }
+  var text = "\nSpikes\n"
+  for spike in moved {
+    (from, to) = (coordinates(spike.from), coordinates(spike.to))
+    text += "  {spike.name}: point {spike.index + 1} moved from {from} to {to}\n"
   }
 
   text
@@ -122,9 +135,10 @@ fn pair_table(first: Route, second: Route, paired: Paired) -> Text {
 }
 
 fn point(route: Route, index: Size) -> Text {
-  place = route.points[index]
-  "{label(route, index)} ({place.x},{place.y})"
+  "{label(route, index)} {coordinates(route.points[index])}"
 }
+
+fn coordinates(place: Point) -> Text { "({place.x},{place.y})" }
 
 // People count a route's recorded points from 1, in the order that the file has them.
 fn label(route: Route, index: Size) -> Text {
