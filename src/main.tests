@@ -1,6 +1,7 @@
 // These tests run the real main on a simulated machine.
 import server/scenarios { CommandResult, run_command, start_command }
-import ./model { Sketch }
+import ./geometry { Point }
+import ./model { Reach, Sketch, Trip }
 
 const week = """
   mon: 0,0 10,0 20,0 30,0
@@ -930,5 +931,85 @@ test "a --spike distance with four decimal places is refused" with scenarios {
   with_tool(() => {
     result = run_command("group - --within 5 --spike 2.5001", input: "a: 0,0 9,9 0,1")
     expect (result.exit_code, result.stdout) == (2, "") and result.stderr.contains("decimal")
+  })
+}
+
+test "a spike is moved though the loop starts at it, and is listed once" with scenarios {
+  routes = """
+    plan: 0,0 10,0 20,0 20,10 0,10 0,0
+    van: 10,-900 20,0 20,10 0,10 0,0 10,-900
+    """
+  with_tool(() => {
+    expect run_command("group - --within 1 --spike 50", input: routes) == printed("""
+      2 routes within 1: 1 group, 0 outliers
+
+      Group 1: 2 routes around plan
+        van: 0 (squared 0) from plan, starting at its point 5
+
+      Spikes
+        van: point 1 moved from (10,-900) to (10,0)
+      """)
+  })
+}
+
+test "a route that --close closes can have its last recorded point moved" with scenarios {
+  with_tool(() => {
+    result = run_command("compare - a a --close 15 --spike 10", input: "a: 0,0 0,5 -8,0 12,0")
+    expect result == printed("""
+      a: 0 (squared 0) from a
+
+      a         a         gap
+      1 (0,0)   1 (0,0)   0
+      2 (0,5)   2 (0,5)   0
+      3 (-8,0)  3 (-8,0)  0
+      4 (-4,0)  4 (-4,0)  0
+      1 (0,0)   1 (0,0)   0
+
+      Spikes
+        a: point 4 moved from (12,0) to (-4,0)
+      """)
+  })
+}
+
+test "a corrected route that's still over the limit is refused, with no list" with scenarios {
+  with_tool(() => {
+    expect run_command("group - -w 5 --spike 5 --step 1", input: "a: 0,0 0,90 1,0 30000,0")
+      == too_long("a")
+  })
+}
+
+fn file_line(at: Int, points: [Point]) -> Text {
+  "r{at}: {points.map(point => "{point.x},{point.y}").join(" ")}\n"
+}
+
+test "--spike gives the answers that moving the points in the file does, and then lists them" (
+  trips: [Trip; 3],
+  halves: Reach,
+  closes: Bool,
+  fills: Bool,
+  rules: Rules,
+) with scenarios {
+  (measure, measured) = each(("group - --pairs", "r0 r1 r2"), ("compare - r2 r0", "r0 r2"))
+  var recorded = "", by_hand = "", list = ""
+  for at, trip in trips {
+    var points: List<Point> = trip.route().points
+    recorded += file_line(at, points)
+    if closes and 0 < model.gap(points[0], points[points.size - 1]) <= 25 { points.push(points[0]) }
+    by_hand += file_line(at, model.corrected(points, halves))
+    if not measured.contains("r{at}") { continue }
+    for (number, to) in model.spikes(points, halves) {
+      from = points[number - 1]
+      list += "  r{at}: point {number} moved from ({from.x},{from.y}) to ({to.x},{to.y})\n"
+    }
+  }
+
+  var command = "{measure} --within 2{if fills { " --step 3" } else { "" }}"
+  if not rules.may_reverse { command += " --same-direction" }
+  if not rules.may_move_start { command += " --same-start" }
+  options = "--spike {model.written(500 * halves)}{if closes { " --close 5" } else { "" }}"
+  with_tool(() => {
+    report = run_command(command, input: by_hand).stdout
+    expect run_command("{command} {options}", input: recorded)
+      == CommandResult { stdout: if list == "" { report } else { "{report}\nSpikes\n{list}" } }
   })
 }
