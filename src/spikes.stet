@@ -3,6 +3,8 @@ import ./geometry { Point, Square, squared_gap }
 import ./leg { Leg }
 import ./route { Route }
 
+part proofs/spikes
+
 // `name` is its route's, and `index` is its place among that route's recorded points.
 pub data Spike { name: Text, index: Size, from: Point, to: Point }
 
@@ -116,4 +118,43 @@ fn shortcut(route: Route, index: Size) -> Leg? {
   }
 
   if route.is_loop() { Leg { from: points[last - 1], to: points[1] } } else { none }
+}
+
+// A correction never throws a point off the road, and is never for nothing. It never makes a loop
+// or breaks one, and a trip keeps its ends.
+pub proof fn does_no_harm(route: Route, limit: Square) {
+  spec before = route.points
+  spec after = without_spikes(before, limit)
+  spec last = before.size - 1
+
+  claim (after[0] == after[last]) == (before[0] == before[last])
+  claim if before[0] != before[last] { after[0] == before[0] and after[last] == before[last] }
+  claim every at in 0..before.size { (after[at] != before[at]) == is_spike(before, at, limit) } by {
+    lands_near(before, at, limit)
+  }
+
+  claim every at in 0..before.size {
+    if after[at] != before[at] and neighbors(before, at) is some((earlier, later)) {
+      squared_gap(after[at], earlier) <= limit and squared_gap(after[at], later) <= limit
+    }
+  } by {
+    lands_near(before, at, limit)
+  }
+}
+
+// A trip is corrected in the same way when it's driven backward.
+pub proof fn when_driven_backward(route: Route, back: Route, limit: Square) {
+  require back.points == route.points.reversed()
+  claim without_spikes(back.points, limit) == without_spikes(route.points, limit).reversed()
+}
+
+// A loop is corrected in the same way when it starts at another of its points, even at a spike.
+pub proof fn when_started_elsewhere(route: Route, moved: Route, limit: Square, start: Size) {
+  spec last = route.points.size - 1
+  spec after = without_spikes(route.points, limit)
+
+  require route.points[0] == route.points[last] and start < last
+  require moved.points == route.points[start..last] + route.points[..start + 1]
+
+  claim without_spikes(moved.points, limit) == after[start..last] + after[..start + 1]
 }
