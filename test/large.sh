@@ -83,3 +83,24 @@ timeout 10 "$PROGRAM" group glitch --within 1 --step 1 > out 2> err || code=$?
 test "$code" = 2
 test ! -s out
 grep -q '"glitch" would gain more than 20,000 points' err
+
+# The 5,000 loops again, each with one stray fix, which is at every point of a lap in turn.
+awk '{
+  at = 2 + NR % 200
+  $at = "900000,900000"
+  if (at == 2) $NF = $at
+  print
+}' many > spiky
+"$PROGRAM" group spiky --within 10 --spike 400 > out
+test "$(sed -n 1p out)" = '5,000 routes within 10: 50 groups, 0 outliers'
+test "$(grep -c ' moved from (900000,900000) to ' out)" = 5000
+test "$(grep -c ': point 1 moved ' out)" = 25
+
+# A trip of 200,000 points across the whole plane, of which all but the ends are spikes.
+awk -v far=$far 'BEGIN {
+  printf "zig:"; for (i = 0; i < 200000; i++) printf " %s%s,%d", i % 2 ? "-" : "", far, i
+  print ""
+}' > zigzag
+"$PROGRAM" compare zigzag zig zig --spike 2 > out
+test "$(grep -c ' moved from ' out)" = 199998
+test "$(tail -n 1 out)" = "  zig: point 199999 moved from ($far,199998) to (-$far,199998)"
