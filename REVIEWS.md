@@ -61,3 +61,83 @@ These follow SPEC.md, the ticket, README.md or NOTES.md, but could hurt a user.
 7. **Should these losses give a warning?** A route named `#12`, or one that's joined to the end of a
    comment, is skipped. A file that's cut off inside its last number, or between two points, is read
    as a different route. All exit with 0.
+
+## 2027-01-07, second review, at fecf054
+Two bugs: one of speed, and a small wrong answer at huge coordinates. No panic and no lost route was
+found. The code is as it was in the review above, so that bug is still open.
+
+### What was tried
+- Departures and ties, exactly, against a new slow model: each stretch and its widest gap, the
+  direction, the start, the count of wide pairs and the total gap. About 76,000 pairs of short
+  routes, with strays up to 2 billion away, and 1,700 pairs of up to about 50 points all agreed.
+  Strays from 10^12 away didn't always, which is bug 2. These runs used `compare`, without `--close`,
+  `--spike` or `--step`.
+- Names that look like options or times, names in other scripts, invisible characters, other ways
+  to write numbers, repeated options, links, pipes, a folder, and the same file twice. A file that's
+  renamed over or removed while it's read gives the old file's answer, and one that's emptied stops
+  the run.
+- Times for a 2,000-point round against half of it, two laps of it, a shortcut, a denser log and
+  other rounds, which took up to 13 seconds. Also 400 drives of 50 rounds, with an outlier, and
+  loops of a whole day. Up to four ran at once, so the times are rough.
+
+### Bug 1: one fix at 0,0 makes two days' loops take 15 minutes
+Two eight-hour drives of one round, a point each second, in map coordinates. They're identical but
+for one fix that the logger wrote as `0,0`:
+
+    awk 'BEGIN { n = 28800; for (r = 0; r < 2; r++) {
+      printf r ? "tue:" : "mon:"
+      for (i = 0; i <= n; i++) {
+        a = i % n * 6.283185307 / n
+        if (r && i == 900) printf " 0,0"
+        else printf " %d,%d", 500000 + 20000 * cos(a), 5000000 + 20000 * sin(a)
+      }
+      print ""
+    } }' > zero.txt
+    routes group zero.txt --within 30
+
+- **The right answer** is two outliers that depart at point 901, in seconds. It took 3 seconds when
+  that point was only 300 off the road. README.md gives times like these for "routes that lie far
+  apart", but a planner wouldn't take that to mean two drives that share all but one point.
+- **The program** gave that answer after 15 minutes, and used 938 MB. It took 16 seconds for 3,600
+  points, 48 for 7,200 and 212 for 14,400. With the point 5,400 off the road, it took a minute.
+- `--spike 250` brings it to 0.1 seconds, but not if there are two such fixes in a row. That took
+  13 minutes with `--spike 250`.
+- This is the first review's question 4, but it needs only two routes and one bad fix.
+
+### Bug 2: a huge gap hides the other gaps, so a reversed trip isn't called reversed
+    printf 'a: 0,0 10,0\nb: 10,0 5,1000000000000000000 0,0\n' | routes compare - a b
+
+- **The right answer** is "reversed", with both ends at gap 0. Both directions fit the leash, and
+  neither has a wide pair, so NOTES.md asks for the least total gap. The program does answer so if
+  the stray is at `5,1000000000000000`.
+- **The program** pairs them forward, with both ends at gap 10, and doesn't say "reversed". The
+  distance is right.
+- A pairing within one direction, and the points that a departure is beside, can be off likewise.
+  README.md allows these coordinates, but real ones are unlikely to be so large.
+
+### For the owner to decide
+These follow README.md or NOTES.md, but could hurt a user. The numbers go on from the list above.
+
+8. **Should a departure take in road that was driven as planned?** If a van makes a detour and soon
+   afterward skips part of the plan, one long departure has fewer wide pairs than the two real ones.
+
+       plan: 0,0 100,0 200,0 200,400 250,500 300,400 300,0
+       van: 0,0 0,-400 50,-500 100,-400 100,0 200,0 300,0
+
+   `compare --within 10` says that the van "departs at points 2 to 6", though the table under that
+   has its points 5 and 6 at gap 0. The widest gap, 806.226, is from the detour to the skipped part.
+   With 200 points in each, 148 of the 150 good points between them were called a departure.
+9. **Should a loop be said to start elsewhere just because of a stray?** Against
+   `0,0 100,0 200,0 200,100 100,100 0,100 0,0`, the same loop with its point 2 at `-900,900` is
+   "starting at its point 3", though both left the same depot. In bug 1, the report says "starting
+   at its point 21145". That's the shortest leash's start, as question 5 has its direction.
+10. **Should a plan and its one drive be shown against each other?** Under `--within 10`, take
+    `plan: 0,0 100,0 200,0` and `van: 0,0 100,90 200,0`. If the file also has any repeated trip,
+    even one that's 5,000 away, both are shown against that and depart "at every point". The van's
+    detour isn't shown.
+11. **Should a detour that was driven twice be shown?** Give that plan one good drive and two like
+    the van's. The report has "2 groups, 0 outliers", and nothing says where the second group leaves
+    the plan. One drive that's exported twice, under two names, hides its detour in the same way.
+12. **Should a plan that's listed first keep its drives?** Under `--within 10`, `plan: 0,0 100,0`
+    groups with `mon: 0,8 100,8`. Add `tue: 0,12 100,12`, and mon goes to tue, which is nearer. The
+    plan is then the outlier, although it was driven within the distance.
