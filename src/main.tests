@@ -1013,3 +1013,43 @@ test "--spike gives the answers that moving the points in the file does, and the
       == CommandResult { stdout: if list == "" { report } else { "{report}\nSpikes\n{list}" } }
   })
 }
+
+test "--spike leaves a there-and-back plan as it's drawn" with scenarios {
+  routes = """
+    plan: 0,0 300,0 0,0
+    van: 0,0 100,0 200,0 300,0 200,0 100,0 0,0
+    """
+  with_tool(() => {
+    result = run_command("group - --within 20 --step 100 --spike 250 --same-start", input: routes)
+    expect result == printed("""
+      2 routes within 20: 1 group, 0 outliers
+
+      Group 1: 2 routes around plan
+        van: 0 (squared 0) from plan
+      """)
+  })
+}
+
+test "a loop of two points that --close made has no spikes, but a loop of three can"
+    with scenarios {
+  routes = """
+    plan: 0,0 300,0
+    van: 0,1 300,0 0,1
+    mon: 1050,0 1000,0 1100,0 1050,0
+    tue: 1050,900 1000,0 1100,0 1050,900
+    """
+  with_tool(() => {
+    expect run_command("group - --within 5 --close 300 --spike 250", input: routes) == printed("""
+      4 routes within 5: 2 groups, 0 outliers
+
+      Group 1: 2 routes around plan
+        van: 1 (squared 1) from plan
+
+      Group 2: 2 routes around mon
+        tue: 0 (squared 0) from mon
+
+      Spikes
+        tue: point 1 moved from (1050,900) to (1050,0)
+      """)
+  })
+}
