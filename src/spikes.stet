@@ -48,6 +48,11 @@ pub fn correct(edit routes: [Route], limit: Square) -> List<Spike> {
 
   claim result == (old routes).flat_map(route => find(route, limit))
 
+  // With just two points to name, a route has no road that either could have strayed from.
+  claim every at, route in old routes {
+    if route.stop_count() <= 2 { routes[at].points == route.points and find(route, limit) == [] }
+  }
+
   var moved = List<Spike>()
   for edit route in routes {
     found = find(route, limit)
