@@ -1,13 +1,7 @@
 # Notes
 
 ## Open questions
-- Can a loop's point 1 be a spike? The ticket spares "a point with nothing before it, or nothing
-  after it", and has no case of this. Here it can: the loop's last numbered point is before it.
-  Otherwise the same loop from another start would be corrected differently, against rule 5. It's so
-  under `--same-start` too, which says how routes are matched and not which fixes are stray.
-- Should a loop of just two points that are far apart, such as `0,0 900,0 0,0`, be left alone? Each
-  point has the other on both sides, so both are spikes, and they change places. Moving only the
-  middle one would break rule 5.
+None.
 
 ## Rules that must always hold
 1. The distance is the shortest leash: some pairing fits it, and none fits a shorter one.
@@ -31,6 +25,7 @@
 12. With `--spike`, every answer is the one that moving those points in the file would give, apart
     from the list. With `--close` too, that's the file in which the routes have been closed.
 13. Only spikes are moved, and each one is listed exactly once.
+14. `--spike` never changes a loop of two points.
 
 ## Other rules
 - Points have two coordinates. Their range is set by squares having to fit in 128 bits.
@@ -40,8 +35,10 @@
 - An added point stays even if it rounds onto its neighbor.
 - A point at exactly the `--spike` distance from a neighbor isn't a spike. Two neighbors at exactly
   that distance from each other are within it.
-- A spike at a loop's start is moved at both ends, so the loop stays closed. It's listed as
-  point 1. Once `--close` has closed a route, its first and last recorded points can be spikes.
+- A loop of three or more numbered points can have a spike at its point 1, under `--same-start` too.
+  Its last numbered point is the one before that. The spike is moved at both ends, so the loop stays
+  closed, and is listed as point 1. Once `--close` has closed a route, its first and last recorded
+  points can be spikes.
 - A group's representative is the first route in the file that isn't within the distance of an
   earlier representative. So a planner can put the planned routes first. This doesn't always give
   the fewest groups.

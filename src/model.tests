@@ -174,6 +174,7 @@ pub type Reach = Int where 0 <= it <= 12
 pub fn spikes(recorded: [Point], halves: Int) -> List<(Int, Point)> {
   is_loop = recorded.size > 1 and recorded.first() == recorded.last()
   stops = if is_loop { recorded[..recorded.size - 1] } else { recorded }
+  if stops.size == 2 { return [] }
   var all = List<(Int, Point)>()
   for at, point in stops {
     (earlier, later) = (at - 1, at + 1)

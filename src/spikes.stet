@@ -19,7 +19,7 @@ spec fn is_spike(points: [Point], at: Int, limit: Square) -> Bool {
 spec fn neighbors(points: [Point], at: Int) -> (Point, Point)? {
   last = points.size - 1
   is_loop = last > 0 and points[0] == points[last]
-  if not (0 <= at <= last) { return none }
+  if not (0 <= at <= last) or (is_loop and last == 2) { return none }
   before = if at == 0 and is_loop { last - 1 } else { at - 1 }
   after = if at == last and is_loop { 1 } else { at + 1 }
   (try points.get(before), try points.get(after))
@@ -50,7 +50,9 @@ pub fn correct(edit routes: [Route], limit: Square) -> List<Spike> {
 
   // With just two points to name, a route has no road that either could have strayed from.
   claim every at, route in old routes {
-    if route.stop_count() <= 2 { routes[at].points == route.points and find(route, limit) == [] }
+    if route.stop_count() <= 2 {
+      routes[at].points == route.points and find(route, limit) == []
+    }
   }
 
   var moved = List<Spike>()
@@ -116,6 +118,9 @@ fn destination(route: Route, index: Size, limit: Square) -> Point? {
 // moved would depend on where it starts.
 fn shortcut(route: Route, index: Size) -> Leg? {
   require index < route.points.size
+
+  // On a loop of two points, each has only the other beside it, so there's no leg to judge it by.
+  if route.start_count() == 2 { return none }
 
   (points, last) = (route.points, route.points.size - 1)
   if 0 < index < last {

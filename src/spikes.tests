@@ -24,8 +24,12 @@ test "a trip's ends aren't spikes, and nor are two stray points that are near ea
 
 test "a loop's start can be a spike, and is found once" {
   expect found([(900, 900), (0, 0), (5, 5), (0, 8), (900, 900)], 100) == [(1, (0, 4))]
-  expect found([(0, 0), (900, 0), (0, 0)], 100) == [(1, (900, 0)), (2, (0, 0))]
   expect found([(0, 0), (0, 0)], 0) == []
+}
+
+test "a loop of two numbered points has no spikes, but a third point counts even if it repeats" {
+  expect found([(0, 0), (900, 0), (0, 0)], 100) == []
+  expect found([(0, 0), (900, 0), (0, 0), (0, 0)], 100) == [(2, (0, 0))]
 }
 
 fn sketched(sketch: Sketch, is_closed: Bool) -> Route {
