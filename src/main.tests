@@ -1053,3 +1053,20 @@ test "a loop of two points that --close made has no spikes, but a loop of three 
       """)
   })
 }
+
+test "a huge gap doesn't hide that a trip was reversed" with scenarios {
+  routes = """
+    a: 0,0 10,0
+    b: 10,0 4,1000000000000000000 0,0
+    """
+  with_tool(() => {
+    expect run_command("compare - a b", input: routes) == printed("""
+      b: 1000000000000000000.001 (squared 1000000000000000000000000000000000016) from a, reversed
+
+      a         b                          gap
+      1 (0,0)   3 (0,0)                    0
+      1 (0,0)   2 (4,1000000000000000000)  1000000000000000000.001
+      2 (10,0)  1 (10,0)                   0
+      """)
+  })
+}
