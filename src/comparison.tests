@@ -136,6 +136,60 @@ fn moved(route: Route, scale: Int, x: Int, y: Int) -> Route {
   }))
 }
 
+// Where to throw one of a trip's stops: a direction, and a power of ten for how far.
+data Throw { stop: u8, toward: (model.Near, model.Near), digits: u8 }
+
+fn thrown(trip: Trip, throws: [Throw]) -> Route {
+  var points = model.drawn(trip.stops)
+  for throw in throws {
+    (at, reach) = (Int(throw.stop) % points.size, 3 * 10.pow(17 - Int(throw.digits) % 18))
+    (x, y) = trip.stops[at]
+    points[at] = Point { x: x + reach * throw.toward.0, y: y + reach * throw.toward.1 }
+  }
+
+  Route("thrown", if trip.is_closed { points + [points[0]] } else { points })
+}
+
+// Whether it has as few wide pairs as any pairing of any drives that fits the leash, and then as
+// little total gap, give or take a millionth for each pair.
+fn is_tidiest(paired: Paired, first: Route, second: Route, rules: Rules, limits: Limits) -> Bool {
+  (a, b) = (first.walk(paired.alignment.first), second.walk(paired.alignment.second))
+  counted = paired.pairs[if model.are_loops(a, b) { 1 } else { 0 }..]
+  (wide, total) = model.untidiness(
+    counted.map(pair => model.square(a[pair.first], b[pair.second])),
+    limits.tolerance,
+  )
+  (fewest, least) = model.drives(first, Rules { ..rules, may_reverse: false })
+      .flat_map(one => {
+        model.drives(second, rules)
+          .filter_map(other => model.least_untidiness(one, other, limits.leash, limits.tolerance))
+      })
+      .min()
+    else return false
+  wide == fewest and total <= least + a.size + b.size
+}
+
+test "gaps of any size, side by side, all count toward the total" (
+  a: Trip,
+  b: Trip,
+  throws: [Throw; 3],
+  rules: Rules,
+  tolerance: u8,
+) {
+  (first, second) = (thrown(a, throws[2..each(2, 3)]), thrown(b, throws[..each(1, 2)]))
+  found = matching.measure(first, second, rules)
+  printed = compare(first, second, rules, found, found.square).on_leash
+  expect is_tidiest(printed, first, second, rules, Limits {
+    leash: found.square,
+    tolerance: found.square,
+  })
+
+  loose = Limits { leash: max_square, tolerance: tolerance % 32 }
+  if compare(first, second, rules, found, loose.tolerance).off_leash is some(paired) {
+    expect is_tidiest(paired, first, second, rules, loose)
+  }
+}
+
 fn is_called_reversed(first: Route, second: Route, rules: Rules, tolerance: Square) -> Bool {
   found = matching.measure(first, second, rules)
   compare(first, second, rules, found, tolerance).on_leash.alignment.second.is_reversed

@@ -48,6 +48,54 @@ pub fn least_total_gap(a: [Point], b: [Point], limit: Int) -> F64? {
   here + try rests.min_by(rest => rest)
 }
 
+// The gap between any two points of the plane, squared.
+pub fn square(a: Point, b: Point) -> i128 {
+  (across, along) = (i128(a.x) - b.x, i128(a.y) - b.y)
+  across * across + along * along
+}
+
+// The root of any square in millionths, rounded down. Its bits are found one at a time.
+pub fn millionths(square: i128) -> i128 {
+  var whole = i128(0), part = i128(0)
+  for bit in reverse 0..62 {
+    more = whole + (1 << bit)
+    if more * more <= square { whole = more }
+  }
+
+  left_over = (square - whole * whole) * 1_000_000_000_000
+  for bit in reverse 0..20 {
+    more = part + (1 << bit)
+    if (2_000_000 * whole + more) * more <= left_over { part = more }
+  }
+
+  1_000_000 * whole + part
+}
+
+// How many pairs are wider than `tolerance`, and the total gap in millionths.
+pub fn untidiness(squares: [i128], tolerance: i128) -> (Int, i128) {
+  (squares.count(square => square > tolerance), squares.map(square => millionths(square)).sum())
+}
+
+// The least untidiness of any pairing that fits `limit`. Two loops' first pair counts once.
+pub fn least_untidiness(a: [Point], b: [Point], limit: i128, tolerance: i128) -> (Int, i128)? {
+  var least = Map.of_pairs([((-1, -1), (0, i128(0)))])
+  for i in 0..a.size {
+    for j in 0..b.size {
+      ways_here = [(i - 1, j - 1), (i - 1, j), (i, j - 1)].filter_map(from => least.get(from))
+      before = ways_here.min() else continue
+      is_repeat = (i, j) == (a.size - 1, b.size - 1) and are_loops(a, b)
+      here = untidiness(if is_repeat { [] } else { [square(a[i], b[j])] }, tolerance)
+      if square(a[i], b[j]) <= limit { least[(i, j)] = (before.0 + here.0, before.1 + here.1) }
+    }
+  }
+
+  least.get((a.size - 1, b.size - 1))
+}
+
+pub fn are_loops(a: [Point], b: [Point]) -> Bool {
+  a.size > 1 and b.size > 1 and a.first() == a.last() and b.first() == b.last()
+}
+
 // Generated points seldom close a loop by themselves.
 pub data Trip { stops: Stops, is_closed: Bool }
 
@@ -99,8 +147,7 @@ pub fn fewest_in_any_drive(
 
 // 1 if the walks are both loops, and the pair that they begin and end with is wide.
 pub fn wide_repeats(a: [Point], b: [Point], tolerance: Int) -> Int {
-  are_loops = a.size > 1 and b.size > 1 and a.first() == a.last() and b.first() == b.last()
-  if are_loops and gap(a[0], b[0]) > tolerance { 1 } else { 0 }
+  if are_loops(a, b) and gap(a[0], b[0]) > tolerance { 1 } else { 0 }
 }
 
 // For each route, the nearest of those that aren't within the limit of an earlier such one.
