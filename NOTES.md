@@ -26,6 +26,7 @@ None.
     from the list. With `--close` too, that's the file in which the routes have been closed.
 13. Only spikes are moved, and each one is listed exactly once.
 14. `--spike` never changes a loop of two points.
+15. A huge gap never hides the other gaps when a pairing is chosen.
 
 ## Other rules
 - Points have two coordinates. Their range is set by squares having to fit in 128 bits.

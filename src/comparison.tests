@@ -119,7 +119,6 @@ test "routes are paired alike wherever they lie, and at any scale" (
   (first, second, tolerance) = (a.route(), b.route(), drawn_tolerance % 32)
   small = compare(first, second, rules, matching.measure(first, second, rules), tolerance)
 
-  // Powers of two scale the total gaps exactly, so they break no ties.
   (scale, (x, y)) = (each(1, 1 << 20, 1 << 56), each(offset, (5_000_000, 5_000_000)))
   (one, other) = (moved(first, scale, x, y), moved(second, scale, x, y))
   wider = i128(scale) * scale * tolerance

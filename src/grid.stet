@@ -3,6 +3,7 @@
 // be kept to a corridor, and may break the leash at a price.
 import ./geometry { Point, squared_gap }
 import ./pairing { Cost, Limits, Row }
+import ./ticks
 
 pub data Grid { guide: List<Point>, track: List<Point>, limits: Limits }
 
@@ -11,12 +12,12 @@ pub data Grid { guide: List<Point>, track: List<Point>, limits: Limits }
 pub data Lane { from: Size, to: Size }
 
 // A pair that breaks the leash counts as more wide pairs than the limits allow in all.
-pub fn Grid.price(self, row: Size, column: Size) -> Cost {
+pub inline fn Grid.price(self, row: Size, column: Size) -> Cost {
   gap = squared_gap(@guide[row], @track[column])
   wide_pairs = if gap > @limits.tolerance { 1 } else { 0 }
   Cost {
     wide_pairs: if gap > @limits.leash { @limits.most_wide + 1 } else { wide_pairs },
-    total_gap: F64(gap).sqrt(),
+    total_gap: ticks.of(gap),
   }
 }
 
@@ -37,7 +38,7 @@ fn Grid.sweep(
   budget: Int,
   keep: fn(Row),
 ) -> Costs {
-  (free, base) = (Cost { wide_pairs: 0, total_gap: 0.0 }, sources.from)
+  (free, base) = (Cost { wide_pairs: 0, total_gap: 0 }, sources.from)
   var costs: List<Cost?> = List.filled(corridor[corridor.size - 1].to - base, none)
 
   // Each source is a diagonal step from a free place in the row before.
@@ -52,7 +53,7 @@ fn Grid.sweep(
     var moves = Row { from: column, moves: [] }
     reached = Lane { from: column, to: column }
     while column < lane.to and (column <= above.to or left is not none) {
-      (move, before) = pairing.cheapest_of(diagonal, costs[column - base], left)
+      (move, before) = pairing.cheapest_of(diagonal, costs[column - base], left, margin: 0)
       diagonal = costs[column - base]
       left = before.map(cost => cost.plus(@price(row, column)))
       if left is some(cost) and cost.wide_pairs > budget { left = none }

@@ -61,7 +61,7 @@ test "a trail's pairs add up to its cost, which is the model's" (
   (grid, corridor) = open_grid(first, second, tolerance)
   span = Lane { from: Int(pick) % second.size, to: second.size }
   trail = grid.trail(span, corridor, 12) else panic("no path has more pairs than that")
-  var total = Cost { wide_pairs: 0, total_gap: 0.0 }, reached = span.from
+  var total = Cost { wide_pairs: 0, total_gap: 0 }, reached = span.from
   for row, lane in trail.lanes {
     expect reached - 1 <= lane.from <= reached and lane.from < lane.to
     for column in lane.from..lane.to { total = total.plus(grid.price(row, column)) }

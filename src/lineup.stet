@@ -8,6 +8,7 @@ import ./grid { Grid, Lane }
 import ./matching { Alignment, Rules }
 import ./pairing { Cost, Limits }
 import ./route { Route }
+import ./ticks
 
 // The alignment's tidiest pairing has no more than `most_wide` wide pairs.
 pub data Lineup { alignment: Alignment, most_wide: Int }
@@ -129,10 +130,9 @@ fn Search.would_take(self, choice: Choice) -> Bool {
   best = @best else return true
   if choice.cost.wide_pairs < best.cost.wide_pairs { return true }
 
-  // The same gaps can round to another total if they're added in another order, which is a tie.
-  rounding = 2.0 * best.cost.total_gap * F64(@most_pairs) * F64.epsilon()
+  // Totals that are only apart by the rounding of their gaps are a tie.
   saving = best.cost.total_gap - choice.cost.total_gap
-  if saving.abs() > rounding { return saving > 0.0 }
+  if saving.abs() > 2 * ticks.max_error * @most_pairs { return saving > 0 }
   choice.rank() < best.rank()
 }
 

@@ -17,8 +17,7 @@ fn cost_in(alignment: Alignment, first: Route, second: Route, limits: Limits) ->
   are_loops = first.is_loop() and second.is_loop()
   cost = Cost {
     wide_pairs: whole.cost.wide_pairs - model.wide_repeats(a, b, Int(limits.tolerance)),
-    total_gap: whole.cost.total_gap
-      - if are_loops { F64(model.gap(a[0], b[0])).sqrt() } else { 0.0 },
+    total_gap: whole.cost.total_gap - if are_loops { ticks.of(model.gap(a[0], b[0])) } else { 0 },
   }
 
   if cost.wide_pairs <= limits.most_wide { cost } else { none }
@@ -45,8 +44,8 @@ test "finds the alignment that trying every one would, even in a tie" (
 
     for alignment in nearest_first {
       cost = cost_in(alignment, first, second, limits) else continue
-      clearly = Cost { ..cost, total_gap: cost.total_gap + 1e-10 }
-      if tidiest is some((_, kept)) and not clearly.is_below(kept) { continue }
+      rounding = 2 * ticks.max_error * (first.points.size + second.points.size)
+      if tidiest is some((_, kept)) and not cost.is_below(kept, rounding) { continue }
       tidiest = (alignment, cost)
     }
   }

@@ -1,6 +1,7 @@
 // Pairings: where the two walkers stand at each moment.
 import ./frechet
 import ./geometry { Point, Square, squared_gap }
+import ./ticks
 
 part proofs/pairing, proofs/tidiest
 
@@ -53,11 +54,13 @@ pub fn turned(pairs: [Pair], first_size: Size, second_size: Size, at: Size) -> L
   })
 }
 
-// How untidy a pairing is. The float only chooses among pairings that fit the leash exactly.
-pub data Cost { wide_pairs: Int, total_gap: F64 }
+// How untidy a pairing is. The total is in ticks, and only chooses among pairings that fit the
+// leash exactly.
+pub data Cost { wide_pairs: Int, total_gap: i128 }
 
-pub fn Cost.is_below(self, other: Cost) -> Bool {
-  if @wide_pairs == other.wide_pairs { return @total_gap < other.total_gap }
+// A total has to be lower by more than `margin`.
+pub fn Cost.is_below(self, other: Cost, margin: Int) -> Bool {
+  if @wide_pairs == other.wide_pairs { return @total_gap + margin < other.total_gap }
   @wide_pairs < other.wide_pairs
 }
 
@@ -170,7 +173,7 @@ fn Band.advance(edit self, a: [Point], b: [Point], limits: Limits, i: Size) -> R
   claim @is_for(a, b, limits, i + 1) and result.leads_back(a, b, limits, i)
 
   var row = Row { from: @from, moves: [] }, j = @from, left: Cost? = none
-  var diagonal: Cost? = if i == 0 { Cost { wide_pairs: 0, total_gap: 0.0 } } else { none }
+  var diagonal: Cost? = if i == 0 { Cost { wide_pairs: 0, total_gap: 0 } } else { none }
   (point, above_to) = (a[i], @to)
   proof stays_out(a, b, limits, i, 0, j)
   while j < b.size and (j <= above_to or left is not none) {
@@ -188,7 +191,7 @@ fn Band.advance(edit self, a: [Point], b: [Point], limits: Limits, i: Size) -> R
     invariant diagonal?.wide_pairs == fewest(a, b, limits, i, j)
     invariant left?.wide_pairs == fewest(a, b, limits, i + 1, j)
 
-    (move, before) = cheapest_of(diagonal, @costs[j], left)
+    (move, before) = cheapest_of(diagonal, @costs[j], left, rounding)
     diagonal = @costs[j]
     left = before?.with_gap(squared_gap(point, b[j]), limits)
     @costs[j] = left
@@ -201,19 +204,24 @@ fn Band.advance(edit self, a: [Point], b: [Point], limits: Limits, i: Size) -> R
   row
 }
 
-pub fn cheapest_of(both: Cost?, first: Cost?, second: Cost?) -> (Move, Cost?) {
-  best = if is_cheaper(first, both) { (Move.first, first) } else { (Move.both, both) }
-  if is_cheaper(second, best.1) { (Move.second, second) } else { best }
+// Equal totals can round apart, as the root of 8 does from twice the root of 2. Totals within this
+// many ticks are a tie, so that the pairing doesn't depend on the routes' units.
+const rounding = 32
+
+// A tie goes to `both`, and then to `first`.
+pub fn cheapest_of(both: Cost?, first: Cost?, second: Cost?, margin: Int) -> (Move, Cost?) {
+  best = if is_cheaper(first, both, margin) { (Move.first, first) } else { (Move.both, both) }
+  if is_cheaper(second, best.1, margin) { (Move.second, second) } else { best }
 }
 
-fn is_cheaper(cost: Cost?, other: Cost?) -> Bool {
+fn is_cheaper(cost: Cost?, other: Cost?, margin: Int) -> Bool {
   this = cost else return false
-  this.is_below(other else return true)
+  this.is_below(other else return true, margin)
 }
 
 // The cost with one more pair, or none if that breaks a limit.
 fn Cost.with_gap(self, gap: Square, limits: Limits) -> Cost? {
   wide_pairs = @wide_pairs + if gap > limits.tolerance { 1 } else { 0 }
   if gap > limits.leash or wide_pairs > limits.most_wide { return none }
-  Cost { wide_pairs, total_gap: @total_gap + F64(gap).sqrt() }
+  Cost { wide_pairs, total_gap: @total_gap + ticks.of(gap) }
 }
