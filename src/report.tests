@@ -331,3 +331,22 @@ test "a trip can start beside a point that was added to a loop" {
   expect on_two(block.filled(step), open.filled(step), Rules {}, none).lines()[0]
     == "open: 1 (squared 1) from block, starting at point 1+1/2 of block"
 }
+
+// Loops whose first points are often within the chosen distance, and often just over it.
+test "loops that set off together name no start, unless that would need a longer leash" (
+  trips: [Trip; 2],
+  rules: Rules,
+  drawn_distance: u8,
+) {
+  [a, b] = trips.map(trip => Trip { ..trip, is_closed: true }) else panic("there are two")
+  (routes, distance) = ([a.route("a"), b.route("b")], Int(drawn_distance % 9))
+  if model.gap(routes[0].points[0], routes[1].points[0]) > distance * distance { return }
+
+  settings = Settings { rules, within: whole(distance), shows_pairs: each(false, true) }
+  text = on_groups(routes, settings) + on_two(routes[0], routes[1], rules, whole(distance))
+  for line in text.lines().filter(line => line.contains("squared")) {
+    driven = if line.contains("reversed") { routes[1].points.reversed() } else { routes[1].points }
+    expect line.contains("starting")
+      == (model.leash(routes[0].points, driven) > model.distance(routes[0], routes[1], rules))
+  }
+}
