@@ -27,6 +27,8 @@ None.
 13. Only spikes are moved, and each one is listed exactly once.
 14. `--spike` never changes a loop of two points.
 15. A huge gap never hides the other gaps when a pairing is chosen.
+16. Two loops whose first points are within the chosen distance are never said to start elsewhere,
+    if starting from those, in the reported direction, needs no longer a leash.
 
 ## Other rules
 - Points have two coordinates. Their range is set by squares having to fit in 128 bits.
@@ -64,6 +66,9 @@ None.
 - Of the pairings on the shortest leash, the one printed goes the same way as the departures if it
   can. Then it has the fewest pairs over the chosen distance, and then the least total gap. The pair
   that two loops begin and end with counts once.
+- That choice, over all starts, gives the direction. Rule 16 may then hold two loops to their first
+  points, and the best pairing from those is printed. `compare` without `--within` has no chosen
+  distance, so rule 16 doesn't apply to it.
 - If both directions are as good, the route isn't called reversed. So it never is if either route
   has the same points both ways, as a there-and-back trip does. Of starts that are as good, the one
   nearest the other route's start is used.

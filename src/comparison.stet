@@ -3,7 +3,7 @@ import ./geometry { Square, max_square, squared_gap }
 import ./lineup
 import ./matching { Alignment, Match, Rules }
 import ./pairing { Limits, Pair }
-import ./route { Route }
+import ./route { Route, Way }
 
 part proofs/comparison
 
@@ -87,49 +87,74 @@ pub data Comparison {
   off_leash: Paired?,
 }
 
+// `within` is the square of the chosen distance, if there is one.
 pub fn compare(
   first: Route,
   second: Route,
   rules: Rules,
   found: Match,
-  tolerance: Square,
+  within: Square?,
 ) -> Comparison {
+  spec chosen = within else found.square
+
   proved require found.is_reached(first, second, rules)
   claim result.square == found.square and result.on_leash.fits(first, second, found.square)
   claim result.on_leash.alignment.suits(first, second, rules)
-  claim (result.off_leash is none) == (found.square <= tolerance)
+  claim (result.off_leash is none) == (found.square <= chosen)
   claim if result.off_leash is some(paired) {
     paired.fits(first, second, max_square) and paired.alignment.suits(first, second, rules)
   }
 
   claim if rules.may_move_start and result.off_leash is some(paired) {
-    not paired.cuts_a_departure(first, second, tolerance)
+    not paired.cuts_a_departure(first, second, chosen)
   }
 
-  square = found.square
+  // Loops that set off together are said to start elsewhere only if that shortens the leash.
+  claim if within is some(limit)
+      and first.is_loop()
+      and second.is_loop()
+      and squared_gap(first.points[0], second.points[0]) <= limit {
+    ways = result.on_leash.alignment
+    unmoved = Alignment { first: Way {}, second: Way { is_reversed: ways.second.is_reversed } }
+    ways == unmoved or unmoved.distance(first, second) > found.square
+  }
+
+  (square, tolerance) = (found.square, within else found.square)
   tight = Limits { leash: square, tolerance }
-  proof match_keeps_its_leash(first, second, rules, found, tight)
+  proof keeps_a_long_enough_leash(found.alignment, first, second, tight)
   as_found = paired_in(found.alignment, first, second, tight)
   prove as_found is not none  // So this can't stop the program.
 
   // One long detour can make many alignments tie for the distance, even those that go the wrong way
   // round, so the one that was found may not be the one that was driven.
-  on_leash = tidied(as_found else never, first, second, rules, tight)
-  if square <= tolerance { return Comparison { square, on_leash, off_leash: none } }
+  var on_leash = tidied(as_found else never, first, second, rules, tight)
+  var off_leash: Paired? = none
+  if square > tolerance {
+    loose = Limits { leash: max_square, tolerance }
+    parted = tidied(on_leash, first, second, rules, loose).uncut(first, second, rules, tolerance)
 
-  loose = Limits { leash: max_square, tolerance }
-  off_leash = tidied(on_leash, first, second, rules, loose).uncut(first, second, rules, tolerance)
-  is_reversed = off_leash.alignment.second.is_reversed
-  if on_leash.alignment.second.is_reversed == is_reversed {
-    return Comparison { square, on_leash, off_leash }
+    // If both directions fit the leash, the detours tell which was driven.
+    is_reversed = parted.alignment.second.is_reversed
+    if on_leash.alignment.second.is_reversed != is_reversed {
+      on_leash = tidiest(first, second, rules, [is_reversed], tight) else on_leash
+    }
+
+    off_leash = parted
   }
 
-  // If both directions fit the leash, the detours tell which was driven.
-  Comparison {
-    square,
-    on_leash: tidiest(first, second, rules, [is_reversed], tight) else on_leash,
-    off_leash,
+  if set_off_together(first, second, within) {
+    unmoved = Alignment.unmoved(on_leash.alignment.second.is_reversed)
+    proof keeps_a_long_enough_leash(unmoved, first, second, tight)
+    on_leash = paired_in(unmoved, first, second, tight) else on_leash
   }
+
+  Comparison { square, on_leash, off_leash }
+}
+
+// Whether they're two loops whose first points are within the chosen distance of each other.
+fn set_off_together(first: Route, second: Route, within: Square?) -> Bool {
+  limit = within else return false
+  first.is_loop() and second.is_loop() and squared_gap(first.points[0], second.points[0]) <= limit
 }
 
 // The tidiest pairing that fits the leash, in either direction. One that's known to fit bounds the

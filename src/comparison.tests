@@ -21,10 +21,21 @@ test "a far-off point doesn't hide which way round a loop was driven" {
   ).alignment.second == Way { is_reversed: true, start: 4 }
 }
 
+// The start for the departures, and the one that's named if no distance is chosen.
+fn starts_of(first: [(Int, Int)], second: [(Int, Int)]) -> (Way?, Way) {
+  (a, b) = (Route("a", model.points(first)), Route("b", model.points(second)))
+  found = matching.measure(a, b, Rules {})
+  (
+    compare(a, b, Rules {}, found, 4).off_leash?.alignment.second,
+    compare(a, b, Rules {}, found, none).on_leash.alignment.second,
+  )
+}
+
 test "a loop that passes its start twice is paired from the right pass" {
   eight = [(0, 0), (9, 9), (9, -9), (0, 1), (-9, 9), (-9, -9), (0, 0)]
   driven = [(0, 0), (-9, 9), (-9, -9), (0, 1), (9, 9), (900, 0), (9, -9), (0, 0)]
-  expect compared(eight, driven, 4).alignment.second == Way { start: 3 }
+  expect starts_of(eight, driven) == (Way { start: 3 }, Way { start: 3 })
+  expect compared(eight, driven, 4).alignment.second == Way {}
 }
 
 test "the right pass needn't be the one that comes closest to the start" {
@@ -41,7 +52,8 @@ test "the right pass needn't be the one that comes closest to the start" {
     (9, -9),
     (0, 0),
   ]
-  expect compared(eight, driven, 4).alignment.second == Way { start: 4 }
+  expect starts_of(eight, driven) == (Way { start: 4 }, Way { start: 4 })
+  expect compared(eight, driven, 4).alignment.second == Way {}
 }
 
 test "a route that's the same both ways isn't called reversed" {
@@ -88,7 +100,7 @@ test "no direction or start would have fewer pairs depart" (
     == model.fewest_in_any_drive(first, second, rules, Int.max_value(), tolerance)
 }
 
-test "no start in its direction would give the printed pairing fewer wide pairs" (
+test "the printed pairing is the tidiest in its direction, from the first points if they'll do" (
   a: Trip,
   b: Trip,
   rules: Rules,
@@ -99,13 +111,45 @@ test "no start in its direction would give the printed pairing fewer wide pairs"
     compare(first, second, rules, matching.measure(first, second, rules), tolerance).on_leash
   walked = Route("walked", second.walk(printed.alignment.second))
   leash = model.distance(first, second, rules)
-  expect wide_pairs(printed, first, second, tolerance) == model.fewest_in_any_drive(
-    first,
-    walked,
-    Rules { ..rules, may_reverse: false },
-    leash,
-    tolerance,
-  )
+  driven = if printed.alignment.second.is_reversed {
+    second.points.reversed()
+  } else {
+    second.points
+  }
+
+  will_do = model.are_loops(first.points, driven)
+    and model.gap(first.points[0], driven[0]) <= tolerance
+    and model.leash(first.points, driven) == leash
+  if will_do {
+    expect (printed.alignment.first.start, printed.alignment.second.start) == (0, 0)
+  }
+
+  kept = Rules { may_reverse: false, may_move_start: rules.may_move_start and not will_do }
+  expect wide_pairs(printed, first, second, tolerance)
+    == model.fewest_in_any_drive(first, walked, kept, leash, tolerance)
+  expect is_tidiest(printed, first, second, kept, Limits { leash, tolerance })
+}
+
+test "the direction is the departures' if that fits, or else the tidier one from any start" (
+  a: Trip,
+  b: Trip,
+  may_move_start: Bool,
+  drawn_tolerance: u8,
+) {
+  (first, second, tolerance) = (a.route(), b.route(), drawn_tolerance % 32)
+  rules = Rules { may_move_start }
+  found = matching.measure(first, second, rules)
+  comparison = compare(first, second, rules, found, tolerance)
+  limits = Limits { leash: found.square, tolerance }
+  forward = least_untidiness(first, second, rules, false, limits)
+  backward = least_untidiness(first, second, rules, true, limits)
+  expect comparison.on_leash.alignment.second.is_reversed
+    == match (forward, backward, comparison.off_leash) {
+      (none, _, _) => true
+      (_, none, _) => false
+      (_, _, some(parted)) => parted.alignment.second.is_reversed
+      (some(ahead), some(back), none) => back.1 + first.points.size + second.points.size < ahead.1
+    }
 }
 
 // The model only runs on a small grid, so this carries its verdicts to the rest of the plane.
@@ -149,8 +193,27 @@ fn thrown(trip: Trip, throws: [Throw]) -> Route {
   Route("thrown", if trip.is_closed { points + [points[0]] } else { points })
 }
 
-// Whether it has as few wide pairs as any pairing of any drives that fits the leash, and then as
-// little total gap, give or take a millionth for each pair.
+// The model's least, over the drives in one direction.
+fn least_untidiness(
+  first: Route,
+  second: Route,
+  rules: Rules,
+  is_reversed: Bool,
+  limits: Limits,
+) -> (Int, i128)? {
+  forward = Rules { ..rules, may_reverse: false }
+  driven = Route("driven", if is_reversed { second.points.reversed() } else { second.points })
+  model.drives(first, forward)
+    .flat_map(one => {
+      model.drives(driven, forward)
+        .filter_map(other => model.least_untidiness(one, other, limits.leash, limits.tolerance))
+    })
+    .min()
+}
+
+// Whether it has as few wide pairs as any pairing that fits the leash, and then as little total
+// gap, give or take a millionth for each pair. Unless the rules let it reverse, that's just among
+// those in its own direction.
 fn is_tidiest(paired: Paired, first: Route, second: Route, rules: Rules, limits: Limits) -> Bool {
   (a, b) = (first.walk(paired.alignment.first), second.walk(paired.alignment.second))
   counted = paired.pairs[if model.are_loops(a, b) { 1 } else { 0 }..]
@@ -158,11 +221,11 @@ fn is_tidiest(paired: Paired, first: Route, second: Route, rules: Rules, limits:
     counted.map(pair => model.square(a[pair.first], b[pair.second])),
     limits.tolerance,
   )
-  (fewest, least) = model.drives(first, Rules { ..rules, may_reverse: false })
-      .flat_map(one => {
-        model.drives(second, rules)
-          .filter_map(other => model.least_untidiness(one, other, limits.leash, limits.tolerance))
-      })
+  (fewest, least) = [false, true]
+      .filter(
+        is_reversed => rules.may_reverse or is_reversed == paired.alignment.second.is_reversed
+      )
+      .filter_map(is_reversed => least_untidiness(first, second, rules, is_reversed, limits))
       .min()
     else return false
   wide == fewest and total <= least + a.size + b.size
@@ -177,7 +240,7 @@ test "gaps of any size, side by side, all count toward the total" (
 ) {
   (first, second) = (thrown(a, throws[2..each(2, 3)]), thrown(b, throws[..each(1, 2)]))
   found = matching.measure(first, second, rules)
-  printed = compare(first, second, rules, found, found.square).on_leash
+  printed = compare(first, second, rules, found, none).on_leash
   expect is_tidiest(printed, first, second, rules, Limits {
     leash: found.square,
     tolerance: found.square,

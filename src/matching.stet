@@ -25,6 +25,11 @@ pub spec fn Rules.allows(self, route: Route, way: Way) -> Bool {
 // How each of two routes is walked.
 pub data Alignment { first: Way, second: Way }
 
+// Neither start is moved.
+pub fn Alignment.unmoved(is_reversed: Bool) -> Alignment {
+  Alignment { first: Way {}, second: Way { is_reversed } }
+}
+
 // Only the second route is ever reversed, and only one start is moved: the second's, if it can be.
 // Two loops need no more, since a pairing of them passes the first one's start somewhere.
 pub fn Rules.alignment(self, second: Route, is_reversed: Bool, start: Size) -> Alignment {

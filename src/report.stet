@@ -13,10 +13,10 @@ import ./spikes { Spike }
 
 pub fn on_two(first: Route, second: Route, rules: Rules, within: Length?) -> Text {
   found = matching.measure(first, second, rules)
-  limit = within?.limit() else found.square
-  compared = comparison.compare(first, second, rules, found, limit)
+  compared = comparison.compare(first, second, rules, found, within?.limit())
   var text = "{summary(first, second, compared)}\n"
   if within is some(length) {
+    limit = length.limit()
     verdict = if found.square <= limit { "The same trip" } else { "Not the same trip" }
     text += "{verdict} within {length}.\n"
     text += indented(departure_lines(first, second, compared, limit))

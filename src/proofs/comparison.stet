@@ -20,17 +20,10 @@ proof fn keeps_to_its_distance(paired: Paired, first: Route, second: Route, limi
   pairing.no_leash_is_shorter(a, b, paired.pairs, limits.leash)
 }
 
-proof fn match_keeps_its_leash(
-  first: Route,
-  second: Route,
-  rules: Rules,
-  found: Match,
-  tight: Limits,
-) {
-  require found.is_reached(first, second, rules)
-  require tight.leash == found.square and tight.most_wide == Int.max_value()
-  claim can_keep(found.alignment, first, second, tight)
+proof fn keeps_a_long_enough_leash(ways: Alignment, first: Route, second: Route, limits: Limits) {
+  require ways.is_in_range(first, second) and limits.most_wide == Int.max_value()
+  claim if ways.distance(first, second) <= limits.leash { can_keep(ways, first, second, limits) }
 
-  (a, b) = (first.walked(found.alignment.first), second.walked(found.alignment.second))
-  pairing.is_long_enough(a, b, tight, a.size, b.size)
+  (a, b) = (first.walked(ways.first), second.walked(ways.second))
+  pairing.is_long_enough(a, b, limits, a.size, b.size)
 }
