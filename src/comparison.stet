@@ -1,6 +1,6 @@
 // Pairs up the points of two routes whose distance is known.
 import ./geometry { Square, max_square, squared_gap }
-import ./lineup
+import ./lineup { Lineup }
 import ./matching { Alignment, Match, Rules }
 import ./pairing { Limits, Pair }
 import ./route { Route, Way }
@@ -78,8 +78,10 @@ fn Paired.uncut(take self, first: Route, second: Route, rules: Rules, tolerance:
 }
 
 pub data Comparison {
-  square: Square,
-  on_leash: Paired,  // fits the shortest leash
+  // The distance, with the direction and start that are reported. Its points are paired only if
+  // they're asked for, since that takes far longer than choosing those.
+  on_leash: Match,
+  tolerance: Square,
 
   // Stays within the tolerance the most, on any leash. The shortest one would blur a detour, by
   // dragging the other walker to wherever it's nearest the detour's far end. It's none if the
@@ -98,7 +100,7 @@ pub fn compare(
   spec chosen = within else found.square
 
   proved require found.is_reached(first, second, rules)
-  claim result.square == found.square and result.on_leash.fits(first, second, found.square)
+  claim result.on_leash.square == found.square and result.on_leash.fits(first, second)
   claim result.on_leash.alignment.suits(first, second, rules)
   claim (result.off_leash is none) == (found.square <= chosen)
   claim if result.off_leash is some(paired) {
@@ -119,36 +121,103 @@ pub fn compare(
     ways == unmoved or unmoved.distance(first, second) > found.square
   }
 
-  (square, tolerance) = (found.square, within else found.square)
-  tight = Limits { leash: square, tolerance }
-  proof keeps_a_long_enough_leash(found.alignment, first, second, tight)
-  as_found = paired_in(found.alignment, first, second, tight)
-  prove as_found is not none  // So this can't stop the program.
-
-  // One long detour can make many alignments tie for the distance, even those that go the wrong way
-  // round, so the one that was found may not be the one that was driven.
-  var on_leash = tidied(as_found else never, first, second, rules, tight)
-  var off_leash: Paired? = none
-  if square > tolerance {
-    loose = Limits { leash: max_square, tolerance }
-    parted = tidied(on_leash, first, second, rules, loose).uncut(first, second, rules, tolerance)
-
-    // If both directions fit the leash, the detours tell which was driven.
-    is_reversed = parted.alignment.second.is_reversed
-    if on_leash.alignment.second.is_reversed != is_reversed {
-      on_leash = tidiest(first, second, rules, [is_reversed], tight) else on_leash
-    }
-
-    off_leash = parted
+  tolerance = within else found.square
+  off_leash: Paired? = if found.square > tolerance {
+    parted(first, second, rules, found, tolerance)
+  } else {
+    none
   }
 
-  if set_off_together(first, second, within) {
-    unmoved = Alignment.unmoved(on_leash.alignment.second.is_reversed)
-    proof keeps_a_long_enough_leash(unmoved, first, second, tight)
-    on_leash = paired_in(unmoved, first, second, tight) else on_leash
+  (known, may_turn) = direction(first, second, rules, found, off_leash)
+  on_leash = Match { ..found, alignment: lined_up(first, second, rules, known, may_turn, within) }
+  Comparison { on_leash, tolerance, off_leash }
+}
+
+// The tidiest pairing in the reported direction and start.
+pub fn Comparison.paired(self, first: Route, second: Route) -> Paired {
+  proved require @on_leash.fits(first, second)
+  claim result.alignment == @on_leash.alignment and result.fits(first, second, @on_leash.square)
+
+  paired_as(@on_leash, first, second, @tolerance)
+}
+
+// The pairing that the departures are read from.
+fn parted(first: Route, second: Route, rules: Rules, found: Match, tolerance: Square) -> Paired {
+  proved require found.is_reached(first, second, rules)
+  claim result.fits(first, second, max_square) and result.alignment.suits(first, second, rules)
+  claim if rules.may_move_start { not result.cuts_a_departure(first, second, tolerance) }
+
+  loose = Limits { leash: max_square, tolerance }
+  chosen = tidiest(first, second, rules, found, rules.may_reverse, loose)
+  paired = paired_in(chosen.alignment, first, second, Limits {
+    ..loose,
+    most_wide: chosen.most_wide,
+  }) else panic("the search for the tidiest pairing miscounted its wide pairs")
+
+  paired.uncut(first, second, rules, tolerance)
+}
+
+// A match on the shortest leash in the direction to report, and whether it's still open that the
+// other direction is tidier. One long detour can make both tie for the distance, so the one that
+// was found may not be the one that was driven.
+fn direction(
+  first: Route,
+  second: Route,
+  rules: Rules,
+  found: Match,
+  off_leash: Paired?,
+) -> (Match, Bool) {
+  proved require found.is_reached(first, second, rules)
+  claim result.0.square == found.square and result.0.fits(first, second)
+  claim result.0.alignment.suits(first, second, rules) and (rules.may_reverse or not result.1)
+
+  // If both directions fit the leash, the detours tell which was driven.
+  is_reversed = found.alignment.second.is_reversed
+  if not rules.may_reverse or off_leash?.alignment.second.is_reversed == is_reversed {
+    return (found, false)
   }
 
-  Comparison { square, on_leash, off_leash }
+  other = matching.in_direction(first, second, rules, not is_reversed, found.square)
+    else return (found, false)
+  turned = Match { ..found, alignment: other.alignment }
+  if off_leash is not none { return (turned, false) }
+
+  // With no gaps at all they're as tidy as each other, and a tie goes forward.
+  (if is_reversed { turned } else { found }, found.square > 0)
+}
+
+// The direction and start to report. The search for the tidiest is skipped if it can't matter.
+fn lined_up(
+  first: Route,
+  second: Route,
+  rules: Rules,
+  known: Match,
+  may_turn: Bool,
+  within: Square?,
+) -> Alignment {
+  proved require known.fits(first, second) and known.alignment.suits(first, second, rules)
+  proved require rules.may_reverse or not may_turn
+  claim result.suits(first, second, rules) and result.distance(first, second) <= known.square
+  claim if set_off_together(first, second, within) {
+    unmoved = Alignment.unmoved(result.second.is_reversed)
+    result == unmoved or unmoved.distance(first, second) > known.square
+  }
+
+  // With one start to choose from, or no gaps at all, no other start is tidier either.
+  prefers_unmoved = set_off_together(first, second, within)
+    or rules.starts_to_try(first, second) == 1
+    or known.square == 0
+  if prefers_unmoved and not may_turn {
+    unmoved = Alignment.unmoved(known.alignment.second.is_reversed)
+    if unmoved == known.alignment or unmoved.fits(first, second, known.square) { return unmoved }
+  }
+
+  tight = Limits { leash: known.square, tolerance: within else known.square }
+  best = tidiest(first, second, rules, known, may_turn, tight).alignment
+  unmoved = Alignment.unmoved(best.second.is_reversed)
+  if prefers_unmoved and unmoved.fits(first, second, known.square) { return unmoved }
+  if not best.fits(first, second, known.square) { panic("the tidiest pairing breaks the leash") }
+  best
 }
 
 // Whether they're two loops whose first points are within the chosen distance of each other.
@@ -157,60 +226,41 @@ fn set_off_together(first: Route, second: Route, within: Square?) -> Bool {
   first.is_loop() and second.is_loop() and squared_gap(first.points[0], second.points[0]) <= limit
 }
 
-// The tidiest pairing that fits the leash, in either direction. One that's known to fit bounds the
-// search, which is then much quicker, and is the proof that there's an answer.
-fn tidied(known: Paired, first: Route, second: Route, rules: Rules, limits: Limits) -> Paired {
-  proved require known.fits(first, second, limits.leash)
-  proved require known.alignment.suits(first, second, rules)
-  claim result.fits(first, second, limits.leash) and result.alignment.suits(first, second, rules)
-
-  most_wide = known.wide_count(first, second, limits.tolerance)
-  directions: List<Bool> = if rules.may_reverse { [false, true] } else { [false] }
-  bounded = Limits { ..limits, most_wide }
-  best = tidiest(first, second, rules, directions, bounded)
-  prove known.keeps(first, second, bounded)  // So the search can't come back with nothing.
-  best else never
-}
-
-// The tidiest pairing that's within the limits, from any start in these directions. `most_wide` is
-// only for speed: if it rules out every pairing that fits the leash, the run stops.
+// The start with the tidiest pairing that's within the limits, in the direction of `known` or, if
+// it may turn, in either. The pairing of `known` bounds the search, which is then much quicker.
 fn tidiest(
   first: Route,
   second: Route,
   rules: Rules,
-  directions: [Bool],
+  known: Match,
+  may_turn: Bool,
   limits: Limits,
-) -> Paired? {
-  proved require rules.may_reverse or not directions.has(true)
-  claim if result is some(paired) {
-    paired.fits(first, second, limits.leash) and paired.alignment.suits(first, second, rules)
+) -> Lineup {
+  proved require known.fits(first, second) and known.alignment.suits(first, second, rules)
+  proved require rules.may_reverse or not may_turn
+  claim result.alignment.suits(first, second, rules)
+
+  directions: List<Bool> = if may_turn {
+    [false, true]
+  } else {
+    [known.alignment.second.is_reversed]
   }
 
-  // It finds nothing only if no pairing in these directions keeps the limits, from any starts.
-  claim every other: Paired {
-    if other.alignment.suits(first, second, rules)
-        and directions.has(other.alignment.second.is_reversed)
-        and other.keeps(first, second, limits) {
-      result is not none
-    }
-  } by {
-    if other.keeps(first, second, limits) { keeps_to_its_distance(other, first, second, limits) }
-  }
+  most_wide =
+    paired_as(known, first, second, limits.tolerance).wide_count(first, second, limits.tolerance)
+  lineup.best(first, second, rules, directions, Limits { ..limits, most_wide })
+    else panic("the search for the tidiest pairing gave up, though a pairing fits the leash")
+}
 
-  if lineup.best(first, second, rules, directions, limits) is some(chosen) {
-    found =
-      paired_in(chosen.alignment, first, second, Limits { ..limits, most_wide: chosen.most_wide })
-    if found is not none { return found }
-  }
+fn paired_as(known: Match, first: Route, second: Route, tolerance: Square) -> Paired {
+  proved require known.fits(first, second)
+  claim result.alignment == known.alignment and result.fits(first, second, known.square)
 
-  // That search isn't proved to find what's there, so the proved one has to agree that nothing is.
-  for is_reversed in directions {
-    if matching.can_fit(first, second, rules, is_reversed, limits.leash) {
-      panic("the search for the tidiest pairing gave up, though a pairing fits the leash")
-    }
-  }
-
-  none
+  tight = Limits { leash: known.square, tolerance }
+  proof keeps_a_long_enough_leash(known.alignment, first, second, tight)
+  paired = paired_in(known.alignment, first, second, tight)
+  prove paired is not none  // So this can't stop the program.
+  paired else never
 }
 
 fn paired_in(alignment: Alignment, first: Route, second: Route, limits: Limits) -> Paired? {

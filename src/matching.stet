@@ -78,6 +78,13 @@ pub spec fn Alignment.distance(self, first: Route, second: Route) -> Int {
   frechet.distance(first.walked(@first), second.walked(@second))
 }
 
+pub fn Alignment.fits(self, first: Route, second: Route, limit: Square) -> Bool {
+  proved require @is_in_range(first, second)
+  claim result == (@distance(first, second) <= limit)
+
+  frechet.distance_within(first.walk(@first), second.walk(@second), limit) is not none
+}
+
 spec fn from_start(
   first: Route,
   second: Route,
@@ -158,6 +165,10 @@ pub spec fn Match.is_reached(self, first: Route, second: Route, rules: Rules) ->
   @alignment.suits(first, second, rules) and @alignment.distance(first, second) == @square
 }
 
+pub spec fn Match.fits(self, first: Route, second: Route) -> Bool {
+  @alignment.is_in_range(first, second) and @alignment.distance(first, second) <= @square
+}
+
 // Returns the distance and an alignment that has it, or none if the distance is over `limit`.
 pub fn within(first: Route, second: Route, rules: Rules, limit: Square) -> Match? {
   claim (result is none) == (distance(first, second, rules) > limit)
@@ -172,27 +183,8 @@ pub fn within(first: Route, second: Route, rules: Rules, limit: Square) -> Match
   in_direction(first, second, rules, true, to_beat - 1) else forward
 }
 
-// Whether the routes are within `limit` in one direction, from any starts that the rules allow.
-pub fn can_fit(
-  first: Route,
-  second: Route,
-  rules: Rules,
-  is_reversed: Bool,
-  limit: Square,
-) -> Bool {
-  proved require rules.may_reverse or not is_reversed
-  claim every ways: Alignment {
-    if not result and ways.suits(first, second, rules) and ways.second.is_reversed == is_reversed {
-      ways.distance(first, second) > limit
-    }
-  } by {
-    no_start_is_closer(first, second, rules, ways.first, ways.second)
-  }
-
-  in_direction(first, second, rules, is_reversed, limit) is not none
-}
-
-fn in_direction(
+// Like `within`, in one direction.
+pub fn in_direction(
   first: Route,
   second: Route,
   rules: Rules,
@@ -203,7 +195,9 @@ fn in_direction(
   spec square = least(first, second, rules, is_reversed, rules.starts_to_try(first, second))
   claim (result is none) == (square > limit)
   claim if result is some(found) {
-    found.square == square and found.is_reached(first, second, rules)
+    found.square == square
+      and found.is_reached(first, second, rules)
+      and found.alignment.second.is_reversed == is_reversed
   }
 
   count = rules.starts_to_try(first, second)

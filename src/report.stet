@@ -22,7 +22,7 @@ pub fn on_two(first: Route, second: Route, rules: Rules, within: Length?) -> Tex
     text += indented(departure_lines(first, second, compared, limit))
   }
 
-  "{text}\n{pair_table(first, second, compared.on_leash)}"
+  "{text}\n{pair_table(first, second, compared.paired(first, second))}"
 }
 
 pub data Settings { rules: Rules, within: Length, shows_pairs: Bool }
@@ -72,14 +72,17 @@ fn entry(first: Route, second: Route, found: Match, settings: Settings) -> Text 
   limit = settings.within.limit()
   compared = comparison.compare(first, second, settings.rules, found, limit)
   var details = departure_lines(first, second, compared, limit)
-  if settings.shows_pairs { details += pair_table(first, second, compared.on_leash) }
+  if settings.shows_pairs {
+    details += pair_table(first, second, compared.paired(first, second))
+  }
+
   "{summary(first, second, compared)}\n{indented(details)}"
 }
 
 fn indented(text: Str) -> Text { text.lines().map(line => "  {line}\n").join("") }
 
 fn summary(first: Route, second: Route, compared: Comparison) -> Text {
-  square = compared.square
+  square = compared.on_leash.square
   (first_way, second_way) = (compared.on_leash.alignment.first, compared.on_leash.alignment.second)
   var text = "{second.name}: {Length.root_of(square)} (squared {square}) from {first.name}"
   if second_way.is_reversed { text += ", reversed" }

@@ -150,7 +150,8 @@ fn worded(steps: [Int], walk: [Int], is_reversed: Bool) -> Text {
 fn described(first: Route, second: Route, found: Match, settings: Settings) -> List<Text> {
   limit = settings.within.limit()
   compared = comparison.compare(first, second, settings.rules, found, limit)
-  (ways, table) = (compared.on_leash.alignment, rows_of(compared.on_leash, first, second))
+  printed = compared.paired(first, second)
+  (ways, table) = (printed.alignment, rows_of(printed, first, second))
   var headline = measured(first, second, settings.rules)
   if ways.second.is_reversed { headline += ", reversed" }
   if ways.second.start > 0 { headline += ", starting at its point {table[0].second}" }
@@ -159,7 +160,7 @@ fn described(first: Route, second: Route, found: Match, settings: Settings) -> L
   }
 
   var lines: List<Text> = [headline]
-  paired = compared.off_leash else compared.on_leash
+  paired = compared.off_leash else printed
   (a, b) = (numbers(first, paired.alignment.first), numbers(second, paired.alignment.second))
   for run in rows_of(paired, first, second).chunks_by(row => row.square > limit) {
     widest = run.max_by(row => row.square) else panic("a run has a row")
