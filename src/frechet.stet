@@ -52,7 +52,7 @@ pub fn bound_within(a: [Point], b: [Point], size: Size, limit: Square) -> Square
 }
 
 // Like `leash`, when up to `slack` points at the start of `b` may be skipped.
-spec fn loose(a: [Point], b: [Point], slack: Size, i: Int, j: Int) -> Int {
+pub spec fn loose(a: [Point], b: [Point], slack: Size, i: Int, j: Int) -> Int {
   require 0 <= i <= a.size and 0 <= j <= b.size
   decreases i + j
   claim 0 <= result <= impossible

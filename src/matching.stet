@@ -3,6 +3,7 @@
 import ./bounds
 import ./frechet
 import ./geometry { Point, Square, max_square }
+import ./leash_search
 import ./route { Route, Way }
 import ./starts
 
@@ -82,7 +83,7 @@ pub fn Alignment.fits(self, first: Route, second: Route, limit: Square) -> Bool 
   proved require @is_in_range(first, second)
   claim result == (@distance(first, second) <= limit)
 
-  frechet.distance_within(first.walk(@first), second.walk(@second), limit) is not none
+  leash_search.fits(first.walk(@first), second.walk(@second), limit)
 }
 
 spec fn from_start(

@@ -2,7 +2,7 @@
 part of frechet
 
 // Cells that can only be reached from cells over the limit are over it too.
-proof fn stays_too_long(
+pub proof fn stays_too_long(
   a: [Point],
   b: [Point],
   slack: Size,
@@ -20,8 +20,20 @@ proof fn stays_too_long(
   if from < to { stays_too_long(a, b, slack, i, from + 1, to, limit) }
 }
 
+// Once a whole row is over the limit, so is the last one.
+pub proof fn never_recovers(a: [Point], b: [Point], slack: Size, i: Int, limit: Square) {
+  require 0 <= i <= a.size and every j in 0..b.size + 1 { loose(a, b, slack, i, j) > limit }
+  decreases a.size - i
+  claim every j in 0..b.size + 1 { loose(a, b, slack, a.size, j) > limit }
+
+  if i < a.size {
+    stays_too_long(a, b, slack, i, 0, b.size + 1, limit)
+    never_recovers(a, b, slack, i + 1, limit)
+  }
+}
+
 // Letting the walk of `b` start later never needs a longer leash.
-proof fn slack_only_helps(a: [Point], b: [Point], size: Size, start: Int, i: Int, j: Int) {
+pub proof fn slack_only_helps(a: [Point], b: [Point], size: Size, start: Int, i: Int, j: Int) {
   require b.size <= 1 << 48 and 0 <= start <= b.size - size
   require 0 <= i <= a.size and 0 <= j <= size
   decreases i + j
