@@ -2,6 +2,7 @@
 // the range of starts, and skips each half that a bound rules out.
 import ./frechet
 import ./geometry { Point, Square, squared_gap }
+import ./leash_search
 
 pub data Start { index: Size, square: Square }
 
@@ -12,21 +13,28 @@ pub spec fn distance_from(guide: [Point], track: [Point], size: Int, start: Int)
   frechet.distance(guide, track[start..start + size])
 }
 
+spec fn Start.is_within(self, guide: [Point], track: [Point], size: Size, limit: Square) -> Bool {
+  @index <= track.size - size
+    and @square <= limit
+    and @square == distance_from(guide, track, size, @index)
+}
+
 // Finds the `size` points in a row of `track` that are closest to `guide`, if any are within
 // `limit`.
 pub fn best(guide: [Point], track: [Point], size: Size, limit: Square) -> Start? {
   require guide.size > 0 and 0 < size <= track.size
-  claim if result is some(found) {
-    found.index <= track.size - size
-      and found.square <= limit
-      and found.square == distance_from(guide, track, size, found.index)
-  }
-
+  claim if result is some(found) { found.is_within(guide, track, size, limit) }
   claim every start in 0..track.size - size + 1 {
     distance_from(guide, track, size, start) >= (result?.square else limit + 1)
   }
 
-  best_among(guide, track, size, Block { from: 0, to: track.size - size + 1 }, limit)
+  // Loops from one depot usually match best from the first start, which then rules out the rest.
+  // The two halves are apart since a bound on all the starts at once could skip nearly the whole
+  // loop.
+  count = track.size - size + 1
+  half = (count + 1) / 2
+  blocks = [Block { from: 0, to: 1 }, Block { from: 1, to: half }, Block { from: half, to: count }]
+  best_of(guide, track, size, blocks, limit)
 }
 
 // The starts `from..to`.
@@ -38,35 +46,41 @@ spec fn is_floor(guide: [Point], track: [Point], size: Size, block: Block, floor
   every start in block.from..block.to { distance_from(guide, track, size, start) >= floor }
 }
 
-fn best_among(guide: [Point], track: [Point], size: Size, block: Block, limit: Square) -> Start? {
-  require guide.size > 0 and size > 0 and block.from <= block.to <= track.size - size + 1
-  decreases block.to - block.from
-  claim if result is some(found) {
-    block.from <= found.index < block.to
-      and found.square <= limit
-      and found.square == distance_from(guide, track, size, found.index)
+// Searches the blocks in turn, each only for a start that beats the best so far.
+fn best_of(guide: [Point], track: [Point], size: Size, blocks: [Block], limit: Square) -> Start? {
+  require guide.size > 0 and size > 0
+  require every block in blocks { block.from <= block.to <= track.size - size + 1 }
+  claim if result is some(found) { found.is_within(guide, track, size, limit) }
+  claim every block in blocks {
+    is_floor(guide, track, size, block, result?.square else limit + 1)
   }
 
+  var found: Start? = none
+  for block in blocks {
+    to_beat = found?.square else limit + 1
+    if to_beat == 0 { break }
+    found = best_among(guide, track, size, block, to_beat - 1) else found
+  }
+
+  found
+}
+
+fn best_among(guide: [Point], track: [Point], size: Size, block: Block, limit: Square) -> Start? {
+  require guide.size > 0 and size > 0 and block.from <= block.to <= track.size - size + 1
+  claim if result is some(found) { found.is_within(guide, track, size, limit) }
   claim is_floor(guide, track, size, block, result?.square else limit + 1)
 
   Block { from, to } = trimmed(guide, track, size, block, limit)
   if from == to { return none }
+  covered = track[from..to - 1 + size]
   if from + 1 == to {
-    square = try frechet.distance_within(guide, track[from..from + size], limit)
-    return Start { index: from, square }
+    return Start { index: from, square: try leash_search.distance_within(guide, covered, limit) }
   }
 
-  middle = from + (to - from) / 2
-  (low, high) = (Block { from, to: middle }, Block { from: middle, to })
-  low_floor = floor_of(guide, track, size, low, limit)
-  high_floor = floor_of(guide, track, size, high, limit)
-  (likelier, other) = if low_floor <= high_floor { (low, high) } else { (high, low) }
-  if min(low_floor, high_floor) > limit { return none }
-
-  found = best_among(guide, track, size, likelier, limit)
-  to_beat = found?.square else limit + 1
-  if max(low_floor, high_floor) >= to_beat { return found }
-  best_among(guide, track, size, other, to_beat - 1) else found
+  if not leash_search.might_fit(guide, covered, size, limit) { return none }
+  middle = Block { from: from + (to - from) / 2, to: from + (to - from) / 2 + 1 }
+  blocks = [middle, Block { from, to: middle.from }, Block { from: middle.to, to }]
+  best_of(guide, track, size, blocks, limit)
 }
 
 // Drops the starts at each end of a block that are already too far from the guide's start.
@@ -87,12 +101,4 @@ fn trimmed(guide: [Point], track: [Point], size: Size, block: Block, limit: Squa
   while from < to and squared_gap(guide[0], track[from]) > limit { from += 1 }
   while from < to and squared_gap(guide[0], track[to - 1]) > limit { to -= 1 }
   Block { from, to }
-}
-
-fn floor_of(guide: [Point], track: [Point], size: Size, block: Block, limit: Square) -> i128 {
-  require size > 0 and block.from < block.to <= track.size - size + 1
-  claim result >= 0 and is_floor(guide, track, size, block, result)
-
-  covered = track[block.from..block.to - 1 + size]
-  frechet.bound_within(guide, covered, size, limit) else limit + 1
 }
