@@ -227,7 +227,8 @@ fn set_off_together(first: Route, second: Route, within: Square?) -> Bool {
 }
 
 // The start with the tidiest pairing that's within the limits, in the direction of `known` or, if
-// it may turn, in either. The pairing of `known` bounds the search, which is then much quicker.
+// it may turn, in either. The search takes time for each wide pair that it allows, so it allows
+// more by steps.
 fn tidiest(
   first: Route,
   second: Route,
@@ -246,10 +247,26 @@ fn tidiest(
     [known.alignment.second.is_reversed]
   }
 
-  most_wide =
-    paired_as(known, first, second, limits.tolerance).wide_count(first, second, limits.tolerance)
-  lineup.best(first, second, rules, directions, Limits { ..limits, most_wide })
-    else panic("the search for the tidiest pairing gave up, though a pairing fits the leash")
+  // Up to here, a step costs little beside pairing every point with every other.
+  few = (first.points.size + second.points.size) / 256
+  var most_wide = 0, enough: Int? = none
+  loop {
+    found = lineup.best(first, second, rules, directions, Limits { ..limits, most_wide })
+    if found is some(chosen) { return chosen }
+    if most_wide == enough {
+      panic("the search for the tidiest pairing gave up, though a pairing fits the leash")
+    }
+
+    // The pairing of `known` shows how many are enough. It's put off because a far fix makes it
+    // slow to work out, and far more than enough.
+    most_wide = 4 * most_wide + 3
+    if most_wide > few and enough is none {
+      paired = paired_as(known, first, second, limits.tolerance)
+      enough = paired.wide_count(first, second, limits.tolerance)
+    }
+
+    if enough is some(count) and count < 16 * most_wide { most_wide = count }
+  }
 }
 
 fn paired_as(known: Match, first: Route, second: Route, tolerance: Square) -> Paired {

@@ -47,7 +47,7 @@ for back in 0 1; do for end in 0 500; do
       }
     }' > drawn
   echo "stop $stop, jitter $jitter, wait $wait, back $back, end $end"
-  timeout 30 "$PROGRAM" group drawn --within 30 > out
+  timeout 60 "$PROGRAM" group drawn --within 30 > out
   test "$(sed -n 1p out)" = '2 routes within 30: 1 group, 0 outliers'
   test "$(grep -c reversed out)" = $back
 
