@@ -1,6 +1,5 @@
 // Gaps as whole numbers of ticks, for adding up. In a sum of floats, a huge gap would swallow the
 // small ones.
-import hint
 import ./geometry { Square }
 
 // A float's root is right to half a tick for any square under `short`, which takes in the gaps on
@@ -18,7 +17,6 @@ pub inline fn of(square: Square) -> i128 {
 
 // A float has lost this root's last digits, and what's left of the square gives them back.
 fn of_long(square: Square) -> i128 {
-  hint.no_inline()
   root = F64(square).sqrt()
   whole = i128(root.to_int() else panic("no gap is wider than the plane"))
   whole * per_unit + from_float(F64(square - whole * whole) / (root + root.floor()))
