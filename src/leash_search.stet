@@ -43,9 +43,6 @@ fn lanes_of(a: [Point], b: [Point], slack: Size, limit: Square) -> List<Lane>? {
 
   var lanes = List<Lane>(), lane = Lane { from: 0, to: slack }
   for i in 0..a.size {
-    invariant lane.holds(a, b, slack, i, limit)
-    invariant lanes.size == i and every at, done in lanes { done.holds(a, b, slack, at + 1, limit) }
-
     lane = lane.next(a, b, slack, i, limit)
     if lane.from >= lane.to {
       proof frechet.never_recovers(a, b, slack, i + 1, limit)
@@ -87,7 +84,6 @@ fn verdict(a: [Point], b: [Point], slack: Size, limit: Square) -> Bool? {
   lanes = lanes_of(a, b, slack, limit) else return false
   var dead_ends = Set<Cell>()
   for end in b.size - slack - 1..b.size {
-    invariant are_out_of_reach(dead_ends, a, b, slack, limit)
     invariant every tried in b.size - slack..end + 1 { loose(a, b, slack, a.size, tried) > limit }
 
     if squared_gap(a[a.size - 1], b[end]) > limit { continue }

@@ -182,6 +182,8 @@ fn Band.advance(edit self, a: [Point], b: [Point], limits: Limits, i: Size) -> R
       and row.from <= @from <= j <= b.size
       and row.from + row.moves.size == j
     invariant every k in j..b.size { @costs[k]?.wide_pairs == fewest(a, b, limits, i, k + 1) }
+
+    // The costs before `j` are already the new row's.
     invariant every k in 0..j {
       @costs[k]?.wide_pairs == fewest(a, b, limits, i + 1, k + 1)
         and (@from <= k < @to or @costs[k] is none)

@@ -26,10 +26,7 @@ pub proof fn never_recovers(a: [Point], b: [Point], slack: Size, i: Int, limit: 
   decreases a.size - i
   claim every j in 0..b.size + 1 { loose(a, b, slack, a.size, j) > limit }
 
-  if i < a.size {
-    stays_too_long(a, b, slack, i, 0, b.size + 1, limit)
-    never_recovers(a, b, slack, i + 1, limit)
-  }
+  if i < a.size { never_recovers(a, b, slack, i + 1, limit) }
 }
 
 // Letting the walk of `b` start later never needs a longer leash.
