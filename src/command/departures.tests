@@ -81,3 +81,51 @@ test "a detour across the start of two loops is listed once" with scenarios {
     ]
   })
 }
+
+test "under --same-direction, a reversed trip departs at both its ends" with scenarios {
+  routes = """
+    a: 0,0 5,0 9,0
+    b: 9,1 5,0 0,0
+    """
+  with_tool(() => {
+    result = run_command("compare - a b --within 2 --same-direction", input: routes)
+    expect result == printed("""
+      b: 9.056 (squared 82) from a
+      Not the same trip within 2.
+        departs at point 1, beside point 1 of a
+          widest gap 9.056, from 1 (9,1) to 1 (0,0)
+        departs at point 3, beside point 3 of a
+          widest gap 9, from 3 (0,0) to 3 (9,0)
+
+      a        b        gap
+      1 (0,0)  1 (9,1)  9.056
+      2 (5,0)  2 (5,0)  0
+      3 (9,0)  3 (0,0)  9
+      """)
+  })
+}
+
+test "under --same-start, leaving the start and coming back are two departures" with scenarios {
+  routes = """
+    plan: 0,0 100,0 100,100 0,100 0,0
+    van: -30,-40 100,0 100,100 0,100 -30,-40
+    """
+  with_tool(() => {
+    result = run_command("compare - plan van --within 5 --same-start", input: routes)
+    expect result == printed("""
+      van: 50 (squared 2500) from plan
+      Not the same trip within 5.
+        departs at point 1, beside point 1 of plan
+          widest gap 50, from 1 (-30,-40) to 1 (0,0)
+        departs at point 1, beside point 1 of plan
+          widest gap 50, from 1 (-30,-40) to 1 (0,0)
+
+      plan         van          gap
+      1 (0,0)      1 (-30,-40)  50
+      2 (100,0)    2 (100,0)    0
+      3 (100,100)  3 (100,100)  0
+      4 (0,100)    4 (0,100)    0
+      1 (0,0)      1 (-30,-40)  50
+      """)
+  })
+}

@@ -165,3 +165,46 @@ test "vans that wait at the depot aren't said to start partway through the wait"
       """)
   })
 }
+
+test "without --within, loops from nearby points take the start with the least total gap"
+    with scenarios {
+  routes = """
+    mon: 0,0 4,0 100,0 100,100 -4,0 0,0
+    tue: -4,0 0,0 4,0 100,0 100,110 -4,0
+    """
+  with_tool(() => {
+    result = run_command("compare - mon tue", input: routes)
+    expect result == printed("""
+      tue: 10 (squared 100) from mon, starting at its point 2
+
+      mon          tue          gap
+      1 (0,0)      2 (0,0)      0
+      2 (4,0)      3 (4,0)      0
+      3 (100,0)    4 (100,0)    0
+      4 (100,100)  5 (100,110)  10
+      5 (-4,0)     1 (-4,0)     0
+      1 (0,0)      2 (0,0)      0
+      """)
+  })
+}
+
+test "a trip can start partway round a loop, and a shuttle at its far end" with scenarios {
+  routes = """
+    block: 0,0 100,0 100,100 0,100 0,0
+    open: 100,100 100,0 0,0 0,100 97,100
+    shuttle: 500,0 600,0 700,0 600,0 500,0
+    far end: 700,1 600,1 500,1 600,1 700,1
+    """
+  with_tool(() => {
+    result = run_command("group - --within 5", input: routes)
+    expect result == printed("""
+      4 routes within 5: 2 groups, 0 outliers
+
+      Group 1: 2 routes around block
+        open: 3 (squared 9) from block, reversed, starting at point 3 of block
+
+      Group 2: 2 routes around shuttle
+        far end: 1 (squared 1) from shuttle, starting at its point 3
+      """)
+  })
+}

@@ -125,3 +125,13 @@ test "each line is skipped or read as one route, or else the run stops and names
     }
   })
 }
+
+test "a file with no routes isn't a mistake" with scenarios {
+  routes = "# No van went out.\n\n"
+  with_tool(() => {
+    result = run_command("group - --within 2.50", input: routes)
+    expect result == printed("""
+      0 routes within 2.5: 0 groups, 0 outliers
+      """)
+  })
+}

@@ -75,3 +75,25 @@ test "if no trip is repeated, each route is shown against the closest other one"
       == printed("1 route within 0: 0 groups, 1 outlier\n\nOutliers\n  a: there's no other route")
   })
 }
+
+test "a plan that loses its drive to a nearer representative is an outlier" with scenarios {
+  routes = """
+    plan: 0,0 100,0
+    mon: 0,8 100,8
+    tue: 0,12 100,13
+    """
+  with_tool(() => {
+    result = run_command("group - --within 10", input: routes)
+    expect result == printed("""
+      3 routes within 10: 1 group, 1 outlier
+
+      Group 1: 2 routes around tue
+        mon: 5 (squared 25) from tue
+
+      Outliers
+        plan: 13 (squared 169) from tue
+          departs at every point, beside every point of tue
+            widest gap 13, from 2 (100,0) to 2 (100,13)
+      """)
+  })
+}

@@ -268,3 +268,21 @@ test "a corrected route that's still over the limit is refused, with no list" wi
       == too_long("a")
   })
 }
+
+test "a good point between two stray ones is moved too" with scenarios {
+  routes = "van: 0,0 100,900 200,0 300,900 400,0\n"
+  with_tool(() => {
+    result = run_command("group - --within 5 --pairs --spike 250", input: routes)
+    expect result == printed("""
+      1 route within 5: 0 groups, 1 outlier
+
+      Outliers
+        van: there's no other route
+
+      Spikes
+        van: point 2 moved from (100,900) to (100,0)
+        van: point 3 moved from (200,0) to (200,900)
+        van: point 4 moved from (300,900) to (300,0)
+      """)
+  })
+}

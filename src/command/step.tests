@@ -177,5 +177,7 @@ test "a mistake in the file, or an unknown name, is reported ahead of the limit"
       == refused(1, "line 2: the route has no points")
     expect run_command("compare - {each("a b", "b a", "b c")} --step 1", input: glitch)
       == refused(2, "no route is named \"b\"")
+    expect run_command("compare - mon Mon --step 1", input: "mon: 0,0 99999,0\n")
+      == refused(2, "no route is named \"Mon\"")
   })
 }
