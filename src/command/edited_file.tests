@@ -5,8 +5,32 @@ import /src/matching { Rules }
 import /src/model { Reach, Sketch, Trip }
 import ./tool { with_tool }
 
-fn file_line(at: Int, points: [Point]) -> Text {
-  "r{at}: {points.map(point => "{point.x},{point.y}").join(" ")}\n"
+// The routes are named r0, r1 and so on.
+fn file_of(routes: [List<Point>]) -> Text {
+  var file = ""
+  for at, points in routes {
+    file += "r{at}: {points.map(point => "{point.x},{point.y}").join(" ")}\n"
+  }
+
+  file
+}
+
+// Writes the first point again at the end of each route that ends within this distance of it.
+fn closed(routes: [List<Point>], tenths: Int) -> List<List<Point>> {
+  routes.map(points => {
+    gap = model.gap(points[0], points[points.size - 1])
+    if 0 < 100 * gap <= tenths * tenths { points + [points[0]] } else { points }
+  })
+}
+
+fn option_if(is_given: Bool, option: Str) -> Text {
+  if is_given { " {option}" } else { "" }
+}
+
+fn command_line(measure: Str, rules: Rules) -> Text {
+  "{measure} --within 2"
+    + option_if(not rules.may_reverse, "--same-direction")
+    + option_if(not rules.may_move_start, "--same-start")
 }
 
 type Tenths = Int where 0 <= it <= 90
@@ -16,22 +40,13 @@ test "--close gives the answers that closing the routes in the file does" (
   tenths: Tenths,
   rules: Rules,
 ) with scenarios {
-  var recorded = "", by_hand = ""
-  for at, sketch in sketches {
-    (points, words) = (model.drawn(sketch), sketch.map(((x, y)) => "{x},{y}"))
-    (first, last) = (points[0], points[points.size - 1])
-    nearly_closes = first != last and 100 * model.gap(first, last) <= tenths * tenths
-    recorded += "r{at}: {words.join(" ")}\n"
-    by_hand += "r{at}: {words.join(" ")} {if nearly_closes { words[0] } else { "" }}\n"
-  }
-
-  var command = "{each("group - --pairs", "compare - r0 r1")} --within 2"
-  if not rules.may_reverse { command += " --same-direction" }
-  if not rules.may_move_start { command += " --same-start" }
+  recorded = sketches.map(sketch => model.drawn(sketch))
+  command = command_line(each("group - --pairs", "compare - r0 r1"), rules)
+  options = "--close {tenths / 10}.{tenths % 10}"
   with_tool(() => {
-    expected = run_command(command, input: by_hand)
+    expected = run_command(command, input: file_of(closed(recorded, tenths)))
     expect expected.exit_code == 0
-    expect run_command("{command} --close {tenths / 10}.{tenths % 10}", input: recorded) == expected
+    expect run_command("{command} {options}", input: file_of(recorded)) == expected
   })
 }
 
@@ -43,12 +58,11 @@ test "--spike gives the answers that moving the points in the file does, and the
   rules: Rules,
 ) with scenarios {
   (measure, measured) = each(("group - --pairs", "r0 r1 r2"), ("compare - r2 r0", "r0 r2"))
-  var recorded = "", by_hand = "", list = ""
-  for at, trip in trips {
-    var points: List<Point> = trip.route().points
-    recorded += file_line(at, points)
-    if closes and 0 < model.gap(points[0], points[points.size - 1]) <= 25 { points.push(points[0]) }
-    by_hand += file_line(at, model.corrected(points, halves))
+  recorded = trips.map(trip => copy trip.route().points[..])
+  routes = if closes { closed(recorded, tenths: 50) } else { recorded }
+  by_hand = routes.map(points => model.corrected(points, halves))
+  var list = ""
+  for at, points in routes {
     if not measured.contains("r{at}") { continue }
     for (number, to) in model.spikes(points, halves) {
       from = points[number - 1]
@@ -56,13 +70,11 @@ test "--spike gives the answers that moving the points in the file does, and the
     }
   }
 
-  var command = "{measure} --within 2{if fills { " --step 3" } else { "" }}"
-  if not rules.may_reverse { command += " --same-direction" }
-  if not rules.may_move_start { command += " --same-start" }
-  options = "--spike {model.written(500 * halves)}{if closes { " --close 5" } else { "" }}"
+  command = command_line(measure, rules) + option_if(fills, "--step 3")
+  options = "--spike {model.written(500 * halves)}" + option_if(closes, "--close 5")
   with_tool(() => {
-    report = run_command(command, input: by_hand).stdout
-    expect run_command("{command} {options}", input: recorded)
+    report = run_command(command, input: file_of(by_hand)).stdout
+    expect run_command("{command} {options}", input: file_of(recorded))
       == CommandResult { stdout: if list == "" { report } else { "{report}\nSpikes\n{list}" } }
   })
 }
@@ -75,26 +87,19 @@ test "--step gives the answers that writing the added points into the file does"
   closes: Bool,
   rules: Rules,
 ) with scenarios {
-  var recorded = "", by_hand = "", names = List<List<Text>>()
-  for at, sketch in sketches {
-    var points = model.drawn(sketch)
-    recorded += "r{at}: {points.map(point => "{point.x},{point.y}").join(" ")}\n"
-    if closes and 0 < model.gap(points[0], points[points.size - 1]) <= 25 { points.push(points[0]) }
-    filled = model.filled(points, 500 * halves)
-    by_hand += "r{at}: {filled.map(((_, point)) => "{point.x},{point.y}").join(" ")}\n"
-    names.push(filled.map(((name, _)) => name))
-  }
+  recorded = sketches.map(sketch => model.drawn(sketch))
+  routes = if closes { closed(recorded, tenths: 50) } else { recorded }
+  filled = routes.map(points => model.filled(points, 500 * halves))
+  by_hand = filled.map(named => named.map(((_, point)) => point))
 
-  var command = "{each("group - --pairs", "compare - r2 r0")} --within 2"
-  if not rules.may_reverse { command += " --same-direction" }
-  if not rules.may_move_start { command += " --same-start" }
-  options = "--step {model.written(500 * halves)}{if closes { " --close 5" } else { "" }}"
+  command = command_line(each("group - --pairs", "compare - r2 r0"), rules)
+  options = "--step {model.written(500 * halves)}" + option_if(closes, "--close 5")
   with_tool(() => {
-    expected = run_command(command, input: by_hand)
-    result = run_command("{command} {options}", input: recorded)
+    expected = run_command(command, input: file_of(by_hand))
+    result = run_command("{command} {options}", input: file_of(recorded))
     expect (expected.exit_code, result.exit_code) == (0, 0)
     expect result.stdout.lines().map(line => line.words().list().join(" "))
-      == renamed(expected.stdout, (route, number) => names[route][number - 1])
+      == renamed(expected.stdout, (route, number) => filled[route][number - 1].0)
   })
 }
 
