@@ -1,12 +1,7 @@
 import ./geometry { max_square }
-import ./model { Near, points }
+import ./model { LongSketch, drawn, points }
 
-// Long enough for a band to have holes, and for the way back to meet dead ends.
-type Longer = List<(Near, Near)> where 1 <= it.size <= 24
-
-fn drawn(longer: Longer) -> List<Point> { longer.map(((x, y)) => Point { x, y }) }
-
-test "matches the table of leashes, right up to the limit" (first: Longer, second: Longer) {
+test "matches the table of leashes, right up to the limit" (first: LongSketch, second: LongSketch) {
   (a, b) = (drawn(first), drawn(second))
   expected = frechet.distance_within(a, b, max_square) else panic("any leash fits that")
   expect distance_within(a, b, each(expected, expected + 1, max_square)) == expected
@@ -17,8 +12,8 @@ test "matches the table of leashes, right up to the limit" (first: Longer, secon
 }
 
 test "rules out as many ranges of starts as the table does" (
-  first: Longer,
-  second: Longer,
+  first: LongSketch,
+  second: LongSketch,
   picks: (u8, u8),
 ) {
   (a, b, limit) = (drawn(first), drawn(second), picks.0 % 80)

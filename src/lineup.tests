@@ -1,15 +1,4 @@
-import ./model { Near, points }
-
-// Long enough for the starts to be split several times over.
-data Tour { stops: Stops, is_closed: Bool }
-
-type Stops = List<(Near, Near)> where 1 <= it.size <= 24
-
-fn Tour.route(self) -> Route {
-  var all = points(@stops.map(((x, y)) => (Int(x), Int(y))))
-  if @is_closed { all.push(all[0]) }
-  Route("tour", all)
-}
+import ./model { LongTrip }
 
 fn cost_in(alignment: Alignment, first: Route, second: Route, limits: Limits) -> Cost? {
   (a, b) = (first.walk(alignment.first), second.walk(alignment.second))
@@ -24,11 +13,11 @@ fn cost_in(alignment: Alignment, first: Route, second: Route, limits: Limits) ->
 }
 
 test "finds the alignment that trying every one would, even in a tie" (
-  tours: (Tour, Tour),
+  trips: (LongTrip, LongTrip),
   rules: Rules,
   drawn: (u8, u8, u8?),
 ) {
-  (first, second) = (tours.0.route(), tours.1.route())
+  (first, second) = (trips.0.route(), trips.1.route())
   leash = matching.measure(first, second, rules).square + each(0, drawn.0 % 16, 99)
   most_wide = drawn.2.map(most => Int(most % 24)) else Int.max_value()
   limits = Limits { leash, tolerance: drawn.1 % 20, most_wide }

@@ -7,13 +7,34 @@ import ./route { Route }
 // On a grid this small, generated routes often tie, touch and repeat points.
 pub type Near = Int where -3 <= it <= 3
 
-pub type Sketch = List<(Near, Near)> where 1 <= it.size <= 6
+pub type Stops<most> = List<(Near, Near)> where 1 <= it.size <= most
+
+// Short enough to try every pairing of two.
+pub type Sketch = Stops<6>
+
+// Long enough for a search's band to have holes, for its way back to meet dead ends, and for a
+// loop's starts to be split several times over.
+pub type LongSketch = Stops<24>
+
+// Generated points seldom close a loop by themselves.
+pub data TripOf<most> { stops: Stops<most>, is_closed: Bool }
+
+// Short enough to try every pairing of two, from every start.
+pub type Trip = TripOf<4>
+
+pub type LongTrip = TripOf<24>
+
+pub fn TripOf.route(self, name: Str = "trip") -> Route {
+  var all = drawn(@stops)
+  if @is_closed { all.push(all[0]) }
+  Route(name, all)
+}
 
 pub fn points(coordinates: [(Int, Int)]) -> List<Point> {
   coordinates.map(((x, y)) => Point { x, y })
 }
 
-pub fn drawn(sketch: Sketch) -> List<Point> { sketch.map(((x, y)) => Point { x, y }) }
+pub fn drawn(stops: [(Near, Near)]) -> List<Point> { stops.map(((x, y)) => Point { x, y }) }
 
 pub fn gap(a: Point, b: Point) -> Int { (a.x - b.x).pow(2) + (a.y - b.y).pow(2) }
 
@@ -94,17 +115,6 @@ pub fn least_untidiness(a: [Point], b: [Point], limit: i128, tolerance: i128) ->
 
 pub fn are_loops(a: [Point], b: [Point]) -> Bool {
   a.size > 1 and b.size > 1 and a.first() == a.last() and b.first() == b.last()
-}
-
-// Generated points seldom close a loop by themselves.
-pub data Trip { stops: Stops, is_closed: Bool }
-
-type Stops = List<(Near, Near)> where 1 <= it.size <= 4
-
-pub fn Trip.route(self, name: Str = "trip") -> Route {
-  var all = drawn(@stops)
-  if @is_closed { all.push(all[0]) }
-  Route(name, all)
 }
 
 // Every order in which the rules let a route be driven.

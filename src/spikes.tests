@@ -1,5 +1,5 @@
 import ./matching { Rules }
-import ./model { Reach, Sketch }
+import ./model { Reach, TripOf }
 
 // The number of each spike, and where it goes.
 fn found(points: [(Int, Int)], limit: Square) -> List<(Int, (Int, Int))> {
@@ -32,12 +32,8 @@ test "a loop of two numbered points has no spikes, but a third point counts even
   expect found([(0, 0), (900, 0), (0, 0), (0, 0)], 100) == [(2, (0, 0))]
 }
 
-fn sketched(sketch: Sketch, is_closed: Bool) -> Route {
-  Route("trip", model.drawn(sketch) + model.points(if is_closed { [sketch[0]] } else { [] }))
-}
-
-test "a route's spikes are the model's" (sketch: Sketch, is_closed: Bool, halves: Reach) {
-  route = sketched(sketch, is_closed)
+test "a route's spikes are the model's" (trip: TripOf<6>, halves: Reach) {
+  route = trip.route()
   expect find(route, halves * halves / 4)
     == model.spikes(route.points, halves).map(((number, to)) => {
       Spike { name: "trip", index: number - 1, from: route.points[number - 1], to }
@@ -51,10 +47,10 @@ test "every spike is found before any is moved, and none is looked for afterward
 }
 
 test "corrected routes are the model's, and each point that moved is listed once" (
-  drawn: [(Sketch, Bool); 3],
+  trips: [TripOf<6>; 3],
   halves: Reach,
 ) {
-  recorded = drawn.map(((sketch, is_closed)) => sketched(sketch, is_closed))
+  recorded = trips.map(trip => trip.route())
   var routes = copy recorded, changes = List<Spike>()
   listed = correct(edit routes, halves * halves / 4)
   for at, route in recorded {
@@ -68,12 +64,8 @@ test "corrected routes are the model's, and each point that moved is listed once
   expect listed == changes
 }
 
-test "a route is corrected alike, however it's driven" (
-  sketch: Sketch,
-  is_closed: Bool,
-  halves: Reach,
-) {
-  var routes = model.drives(sketched(sketch, is_closed), Rules {}).map(drive => Route("van", drive))
+test "a route is corrected alike, however it's driven" (trip: TripOf<6>, halves: Reach) {
+  var routes = model.drives(trip.route(), Rules {}).map(drive => Route("van", drive))
   _ = correct(edit routes, halves * halves / 4)
   expect routes.map(route => copy route.points[..]) == model.drives(routes[0], Rules {})
 }
