@@ -22,13 +22,7 @@ test "--close, --spike and --step are refused as --within is" with scenarios {
     result = run_command("{command} --within 5 {option}={distance}")
     expect (result.exit_code, result.stdout) == (2, "")
     expect result.stderr.lines()[0] == like.lines()[0] and result.stderr.contains(option)
-  })
-}
-
-test "a --spike distance with four decimal places is refused" with scenarios {
-  with_tool(() => {
-    result = run_command("group - --within 5 --spike 2.5001", input: "a: 0,0 9,9 0,1")
-    expect (result.exit_code, result.stdout) == (2, "") and result.stderr.contains("decimal")
+    expect result.stderr.contains("at most three decimal places")
   })
 }
 

@@ -227,17 +227,14 @@ pub fn measure(first: Route, second: Route, rules: Rules) -> Match {
     no_walks_are_closer(first, second, rules, walks.first, walks.second)
   }
 
-  with_growing_limit(limit => within(first, second, rules, limit))
-    else panic("no two routes are farther apart than the plane is wide")
-}
-
-// A search is much quicker under a tight limit, so this doubles the leash until one succeeds.
-pub inline fn with_growing_limit<T>(search: fn(Square) -> T?) -> T? {
+  // A search is much quicker under a tight limit, so the leash is doubled until one succeeds.
   var limit: Square = 0
-  while limit < max_square {
-    if search(limit) is some(found) { return found }
+  loop {
+    if within(first, second, rules, limit) is some(found) { return found }
+    if limit == max_square {
+      panic("no two routes are farther apart than the plane is wide")
+    }
+
     limit = min(4 * limit + 3, max_square)
   }
-
-  search(max_square)
 }

@@ -120,7 +120,7 @@ fn shortcut(route: Route, index: Size) -> Leg? {
   require index < route.points.size
 
   // On a loop of two points, each has only the other beside it, so there's no leg to judge it by.
-  if route.start_count() == 2 { return none }
+  if is_loop_of_two(route) { return none }
 
   (points, last) = (route.points, route.points.size - 1)
   if 0 < index < last {
@@ -129,6 +129,9 @@ fn shortcut(route: Route, index: Size) -> Leg? {
 
   if route.is_loop() { Leg { from: points[last - 1], to: points[1] } } else { none }
 }
+
+// Its third point is its first again.
+fn is_loop_of_two(route: Route) -> Bool { route.is_loop() and route.points.size == 3 }
 
 // A correction never throws a point off the road, and is never for nothing. It never makes a loop
 // or breaks one, and a trip keeps its ends.

@@ -33,8 +33,8 @@ awk 'BEGIN {
 test "$(sed -n 1p out)" = 'back: 5 (squared 25) from there, reversed'
 test "$(wc -l < out)" -eq 200003
 
-# Two loops of 2,000 points. One stray point makes every start fit the leash, which is the slowest
-# case for the search.
+# Two loops of 2,000 points. One stray point makes every start fit the leash, so the leash rules
+# none of them out.
 awk 'BEGIN {
   for (route = 0; route < 2; route++) {
     printf route ? "driven:" : "planned:"

@@ -87,13 +87,6 @@ pub spec fn Limits.can_be_kept(self, a: [Point], b: [Point]) -> Bool {
   fewest(a, b, self, a.size, b.size) is not none
 }
 
-pub proof fn is_kept_by(a: [Point], b: [Point], limits: Limits, pairs: [Pair]) {
-  require limits.are_kept(pairs, a, b)
-  claim limits.can_be_kept(a, b)
-
-  none_has_fewer(a, b, limits, pairs, pairs.size)
-}
-
 // A leash that's as long as the distance can be kept, if any number of pairs may be wide.
 pub proof fn is_long_enough(a: [Point], b: [Point], limits: Limits, i: Int, j: Int) {
   require 0 <= i <= a.size and 0 <= j <= b.size and limits.most_wide >= i + j
