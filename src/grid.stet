@@ -1,8 +1,9 @@
 // Prices pairings as paths through a grid, which has a row for each point of a guide and a column
 // for each point of a track. Unlike in `pairing`, a path may begin at any of several columns, can
 // be kept to a corridor, and may break the leash at a price.
+import ./cost { Cost, cheapest_of, grid_margin }
 import ./geometry { Point, squared_gap }
-import ./pairing { Cost, Limits, Row }
+import ./pairing { Limits, Row }
 import ./ticks
 
 pub data Grid { guide: List<Point>, track: List<Point>, limits: Limits }
@@ -53,7 +54,7 @@ fn Grid.sweep(
     var moves = Row { from: column, moves: [] }
     reached = Lane { from: column, to: column }
     while column < lane.to and (column <= above.to or left is not none) {
-      (move, before) = pairing.cheapest_of(diagonal, costs[column - base], left, margin: 0)
+      (move, before) = cheapest_of(diagonal, costs[column - base], left, grid_margin)
       diagonal = costs[column - base]
       left = before.map(cost => cost.plus(@price(row, column)))
       if left is some(cost) and cost.wide_pairs > budget { left = none }

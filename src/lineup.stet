@@ -3,12 +3,12 @@
 // Pairing them from every start would take cubic time. But the cheapest paths from two starts never
 // need to cross, so the path from a middle start splits the grid between the starts on either side
 // of it (Maes, "On a cyclic string-to-string correction problem", 1990).
+import ./cost { Cost, rounding_margin }
 import ./geometry { Square, squared_gap }
 import ./grid { Grid, Lane }
 import ./matching { Alignment, Rules }
-import ./pairing { Cost, Limits }
+import ./pairing { Limits }
 import ./route { Route }
-import ./ticks
 
 // The alignment's tidiest pairing has no more than `most_wide` wide pairs.
 pub data Lineup { alignment: Alignment, most_wide: Int }
@@ -30,7 +30,7 @@ pub fn best(
   bounded = Limits { ..limits, most_wide: min(limits.most_wide, most_pairs) }
   courses = directions.map(is_reversed => Course(first, second, rules, is_reversed, bounded))
   floors = courses.map(course => course.floors())
-  var search = Search { most_wide: bounded.most_wide, most_pairs }
+  var search = Search { most_wide: bounded.most_wide, margin: rounding_margin(most_pairs) }
 
   // The more promising direction goes first, since what it finds often rules out all of the other.
   var order = List.filled_by(courses.size, at => at)
@@ -123,17 +123,13 @@ fn Course.trail(self, start: Size, corridor: [Lane], most_wide: Int) -> grid.Tra
 }
 
 // `most_wide` falls to that of the best choice so far.
-type Search { most_wide: Int, most_pairs: Int, best: Choice? = none }
+type Search { most_wide: Int, margin: Int, best: Choice? = none }
 
 fn Search.would_take(self, choice: Choice) -> Bool {
   if choice.cost.wide_pairs > @most_wide { return false }
   best = @best else return true
-  if choice.cost.wide_pairs < best.cost.wide_pairs { return true }
-
-  // Totals that are only apart by the rounding of their gaps are a tie.
-  saving = best.cost.total_gap - choice.cost.total_gap
-  if saving.abs() > 2 * ticks.max_error * @most_pairs { return saving > 0 }
-  choice.rank() < best.rank()
+  if choice.cost.is_below(best.cost, @margin) { return true }
+  not best.cost.is_below(choice.cost, @margin) and choice.rank() < best.rank()
 }
 
 fn Search.offer(edit self, choice: Choice) {

@@ -1,4 +1,5 @@
 import ./model { LongTrip }
+import ./ticks
 
 fn cost_in(alignment: Alignment, first: Route, second: Route, limits: Limits) -> Cost? {
   (a, b) = (first.walk(alignment.first), second.walk(alignment.second))

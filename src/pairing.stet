@@ -1,4 +1,5 @@
 // Pairings: where the two walkers stand at each moment.
+import ./cost { Cost, Move, cheapest_of, pairing_margin }
 import ./frechet
 import ./geometry { Point, Square, squared_gap }
 import ./ticks
@@ -52,24 +53,6 @@ pub fn turned(pairs: [Pair], first_size: Size, second_size: Size, at: Size) -> L
       second: pair.second + laps * (second_size - 1) - start.second,
     }
   })
-}
-
-// How untidy a pairing is. The total is in ticks, and only chooses among pairings that fit the
-// leash exactly.
-pub data Cost { wide_pairs: Int, total_gap: i128 }
-
-// A total has to be lower by more than `margin`.
-pub fn Cost.is_below(self, other: Cost, margin: Int) -> Bool {
-  if @wide_pairs == other.wide_pairs { return @total_gap + margin < other.total_gap }
-  @wide_pairs < other.wide_pairs
-}
-
-pub fn Cost.plus(self, other: Cost) -> Cost {
-  Cost { wide_pairs: @wide_pairs + other.wide_pairs, total_gap: @total_gap + other.total_gap }
-}
-
-pub fn Cost.minus(self, other: Cost) -> Cost {
-  Cost { wide_pairs: @wide_pairs - other.wide_pairs, total_gap: @total_gap - other.total_gap }
 }
 
 pub data Pairing { pairs: List<Pair>, cost: Cost }
@@ -136,9 +119,6 @@ pub fn tidiest(a: [Point], b: [Point], limits: Limits) -> Pairing? {
   Pairing { pairs: pairs.reversed(), cost }
 }
 
-// Which walkers moved to get to a pair.
-pub type Move = both | first | second
-
 // The last move of the cheapest way to pair one point of `a` with `b[from]`, `b[from + 1]` and so
 // on. Only the band that the limits allow is kept.
 pub data Row { from: Size, moves: List<Move> }
@@ -193,9 +173,14 @@ fn Band.advance(edit self, a: [Point], b: [Point], limits: Limits, i: Size) -> R
     invariant diagonal?.wide_pairs == fewest(a, b, limits, i, j)
     invariant left?.wide_pairs == fewest(a, b, limits, i + 1, j)
 
-    (move, before) = cheapest_of(diagonal, @costs[j], left, rounding)
+    (move, before) = cheapest_of(diagonal, @costs[j], left, pairing_margin)
     diagonal = @costs[j]
-    left = before?.with_gap(squared_gap(point, b[j]), limits)
+    left = if before is some(cost) {
+      with_gap(cost, squared_gap(point, b[j]), limits)
+    } else {
+      none
+    }
+
     @costs[j] = left
     row.moves.push(move)
     if left is not none { @to = j + 1 } else if j == @from { @from += 1 }
@@ -206,24 +191,9 @@ fn Band.advance(edit self, a: [Point], b: [Point], limits: Limits, i: Size) -> R
   row
 }
 
-// Equal totals can round apart, as the root of 8 does from twice the root of 2. Totals within this
-// many ticks are a tie, so that the pairing doesn't depend on the routes' units.
-const rounding = 32
-
-// A tie goes to `both`, and then to `first`.
-pub fn cheapest_of(both: Cost?, first: Cost?, second: Cost?, margin: Int) -> (Move, Cost?) {
-  best = if is_cheaper(first, both, margin) { (Move.first, first) } else { (Move.both, both) }
-  if is_cheaper(second, best.1, margin) { (Move.second, second) } else { best }
-}
-
-fn is_cheaper(cost: Cost?, other: Cost?, margin: Int) -> Bool {
-  this = cost else return false
-  this.is_below(other else return true, margin)
-}
-
 // The cost with one more pair, or none if that breaks a limit.
-fn Cost.with_gap(self, gap: Square, limits: Limits) -> Cost? {
-  wide_pairs = @wide_pairs + if gap > limits.tolerance { 1 } else { 0 }
+fn with_gap(cost: Cost, gap: Square, limits: Limits) -> Cost? {
+  wide_pairs = cost.wide_pairs + if gap > limits.tolerance { 1 } else { 0 }
   if gap > limits.leash or wide_pairs > limits.most_wide { return none }
-  Cost { wide_pairs, total_gap: @total_gap + ticks.of(gap) }
+  Cost { wide_pairs, total_gap: cost.total_gap + ticks.of(gap) }
 }
