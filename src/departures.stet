@@ -4,11 +4,12 @@ import ./geometry { Square, max_square }
 import ./links { Link }
 import ./matching { Rules }
 import ./pairing
+import ./range { Range }
 import ./route { Route }
 import ./span { Span }
 
-// A stretch, with the points that it has of the second route and, beside those, of the first.
-pub data Departure { stretch: Stretch, own: Span, beside: Span, widest: Link }
+// A stretch of pairs, with its points of the second route and, beside those, of the first.
+pub data Departure { stretch: Range, own: Span, beside: Span, widest: Link }
 
 // It names exactly the points of its stretch, and one of its widest links.
 pub spec fn Departure.describes(self, all: [Link], first: Route, second: Route) -> Bool {
@@ -60,13 +61,7 @@ pub proof fn are_never_missing(
   links.some_link_is_wide(paired, first, second, rules, limit)
 }
 
-fn describe(
-  stretch: Stretch,
-  paired: Paired,
-  all: [Link],
-  first: Route,
-  second: Route,
-) -> Departure {
+fn describe(stretch: Range, paired: Paired, all: [Link], first: Route, second: Route) -> Departure {
   proved require paired.fits(first, second, max_square) and all == links.of(paired, first, second)
   proved require stretch.from < stretch.to <= all.size
   claim result.stretch == stretch and result.describes(all, first, second)
@@ -83,29 +78,26 @@ fn describe(
   }
 }
 
-// The pairs `from..to`.
-pub data Stretch { from: Size, to: Size }
-
 // Each longest run of gaps that are over the limit, in order.
-fn find(gaps: [Square], limit: Square) -> List<Stretch> {
+fn find(gaps: [Square], limit: Square) -> List<Range> {
   claim every stretch in result { stretch.from < stretch.to <= gaps.size }
   claim every at in 1..result.size { result[at - 1].to < result[at].from }
   claim every at, gap in gaps { (gap > limit) == is_covered(result, at) }
 
-  var stretches = List<Stretch>(), at = 0
+  var stretches = List<Range>(), at = 0
   while at < gaps.size {
     invariant at >= gaps.size or every stretch in stretches { stretch.to < at }
     invariant every k in 0..min(at, gaps.size) { (gaps[k] > limit) == is_covered(stretches, k) }
 
     to = at + (gaps[at..].find_where(gap => gap <= limit) else gaps.size - at)
-    if to > at { stretches.push(Stretch { from: at, to }) }
+    if to > at { stretches.push(Range { from: at, to }) }
     at = to + 1
   }
 
   stretches
 }
 
-spec fn is_covered(stretches: [Stretch], at: Int) -> Bool {
+spec fn is_covered(stretches: [Range], at: Int) -> Bool {
   any stretch in stretches { stretch.from <= at < stretch.to }
 }
 
@@ -113,4 +105,4 @@ expect find([], 4).is_empty()
 expect find([0, 4, 4], 4).is_empty()
 
 expect find([5, 4, 9, 9, 0, 5], 4)
-  == [Stretch { from: 0, to: 1 }, Stretch { from: 2, to: 4 }, Stretch { from: 5, to: 6 }]
+  == [Range { from: 0, to: 1 }, Range { from: 2, to: 4 }, Range { from: 5, to: 6 }]

@@ -1,16 +1,16 @@
 // Prices pairings as paths through a grid, which has a row for each point of a guide and a column
 // for each point of a track. Unlike in `pairing`, a path may begin at any of several columns, can
 // be kept to a corridor, and may break the leash at a price.
+//
+// A path or a corridor has a lane for each row, which is a range of columns. Neither edge of its
+// lanes ever goes back.
 import ./cost { Cost, cheapest_of, grid_margin }
 import ./geometry { Point, squared_gap }
 import ./pairing { Limits, Row }
+import ./range { Range }
 import ./ticks
 
 pub data Grid { guide: List<Point>, track: List<Point>, limits: Limits }
-
-// The columns `from..to`. A path or a corridor has one of these for each row, and neither of their
-// edges ever goes back.
-pub data Lane { from: Size, to: Size }
 
 // A pair that breaks the leash counts as more wide pairs than the limits allow in all.
 pub inline fn Grid.price(self, row: Size, column: Size) -> Cost {
@@ -23,7 +23,7 @@ pub inline fn Grid.price(self, row: Size, column: Size) -> Cost {
 }
 
 // The cheapest way to each column of a row. Only those in `reached` are up to date.
-pub type Costs { first_column: Size, costs: List<Cost?>, reached: Lane }
+pub type Costs { first_column: Size, costs: List<Cost?>, reached: Range }
 
 pub fn Costs.at(self, column: Int) -> Cost? {
   if @reached.from <= column < @reached.to { @costs[column - @first_column] } else { none }
@@ -34,8 +34,8 @@ pub fn Costs.at(self, column: Int) -> Cost? {
 fn Grid.sweep(
   self,
   first_row: Size,
-  sources: Lane,
-  corridor: [Lane],
+  sources: Range,
+  corridor: [Range],
   budget: Int,
   keep: fn(Row),
 ) -> Costs {
@@ -43,7 +43,7 @@ fn Grid.sweep(
   var costs: List<Cost?> = List.filled(corridor[corridor.size - 1].to - base, none)
 
   // Each source is a diagonal step from a free place in the row before.
-  var reached = Lane { from: base, to: sources.to - 1 }
+  var reached = Range { from: base, to: sources.to - 1 }
   for column in reached.from..reached.to { costs[column - base] = free }
   for row in first_row..@guide.size {
     (above, lane) = (reached, corridor[row])
@@ -52,7 +52,7 @@ fn Grid.sweep(
     if row == first_row { diagonal = free }
 
     var moves = Row { from: column, moves: [] }
-    reached = Lane { from: column, to: column }
+    reached = Range { from: column, to: column }
     while column < lane.to and (column <= above.to or left is not none) {
       (move, before) = cheapest_of(diagonal, costs[column - base], left, grid_margin)
       diagonal = costs[column - base]
@@ -69,7 +69,7 @@ fn Grid.sweep(
       column += 1
     }
 
-    if reached.from >= reached.to { break }
+    if reached.is_empty() { break }
     keep(moves)
   }
 
@@ -77,12 +77,12 @@ fn Grid.sweep(
 }
 
 // The costs of getting to the last row from any of `sources` in `row`.
-pub fn Grid.costs_after(self, row: Size, sources: Lane, corridor: [Lane], budget: Int) -> Costs {
+pub fn Grid.costs_after(self, row: Size, sources: Range, corridor: [Range], budget: Int) -> Costs {
   @sweep(row, sources, corridor, budget, _ => {})
 }
 
 // The costs of getting to one cell from each column of the first row.
-pub fn Grid.costs_before(self, row: Size, column: Size, corridor: [Lane], budget: Int) -> Costs {
+pub fn Grid.costs_before(self, row: Size, column: Size, corridor: [Range], budget: Int) -> Costs {
   // The grid is turned round about that cell, which becomes its first.
   turned = Grid {
     guide: @guide[..row + 1].reversed(),
@@ -91,31 +91,31 @@ pub fn Grid.costs_before(self, row: Size, column: Size, corridor: [Lane], budget
   }
 
   lanes = corridor[..row + 1].reversed().map(lane => {
-    Lane { from: max(column + 1 - lane.to, 0), to: column + 1 - lane.from }
+    Range { from: max(column + 1 - lane.to, 0), to: column + 1 - lane.from }
   })
 
-  Costs { costs, reached, .. } = turned.costs_after(0, Lane { from: 0, to: 1 }, lanes, budget)
+  Costs { costs, reached, .. } = turned.costs_after(0, Range.only(0), lanes, budget)
   Costs {
     first_column: column + 1 - costs.size,
     costs: costs.reversed(),
-    reached: Lane { from: column + 1 - reached.to, to: column + 1 - reached.from },
+    reached: Range { from: column + 1 - reached.to, to: column + 1 - reached.from },
   }
 }
 
-pub data Trail { lanes: List<Lane>, cost: Cost }
+pub data Trail { lanes: List<Range>, cost: Cost }
 
 // The cheapest path that takes in just the columns of `span`, if there's one within the budget.
-pub fn Grid.trail(self, span: Lane, corridor: [Lane], budget: Int) -> Trail? {
+pub fn Grid.trail(self, span: Range, corridor: [Range], budget: Int) -> Trail? {
   var rows = List<Row>()
-  narrowed = corridor.map(lane => Lane { ..lane, to: min(lane.to, span.to) })
-  source = Lane { from: span.from, to: span.from + 1 }
-  cost = try @sweep(0, source, narrowed, budget, row => rows.push(row)).at(span.to - 1)
+  narrowed = corridor.map(lane => Range { ..lane, to: min(lane.to, span.to) })
+  cost =
+    try @sweep(0, Range.only(span.from), narrowed, budget, row => rows.push(row)).at(span.to - 1)
 
-  var lanes = List<Lane>(), to = span.to
+  var lanes = List<Range>(), to = span.to
   for row in reverse rows {
     var from = to - 1
     while row.moves[from - row.from] is :second { from -= 1 }
-    lanes.push(Lane { from, to })
+    lanes.push(Range { from, to })
     to = if row.moves[from - row.from] is :both { from } else { from + 1 }
   }
 

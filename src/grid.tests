@@ -1,10 +1,10 @@
 import ./geometry { max_square }
 import ./model { Sketch, drawn, points }
 
-fn open_grid(first: Sketch, second: Sketch, tolerance: u8) -> (Grid, List<Lane>) {
+fn open_grid(first: Sketch, second: Sketch, tolerance: u8) -> (Grid, List<Range>) {
   limits = Limits { leash: max_square, tolerance: tolerance % 32, most_wide: 12 }
   grid = Grid { guide: drawn(first), track: drawn(second), limits }
-  (grid, List.filled(first.size, Lane { from: 0, to: second.size }))
+  (grid, List.filled(first.size, Range { from: 0, to: second.size }))
 }
 
 fn fewest(guide: [Point], track: [Point], tolerance: u8, budget: Int) -> Int? {
@@ -23,7 +23,7 @@ test "the costs after some sources are the model's, from the best of them" (
 ) {
   (grid, corridor) = open_grid(first, second, tolerance)
   (row, from) = (Int(picks.0) % first.size, Int(picks.1) % second.size)
-  sources = Lane { from, to: from + 1 + Int(picks.2) % (second.size - from) }
+  sources = Range { from, to: from + 1 + Int(picks.2) % (second.size - from) }
   costs = grid.costs_after(row, sources, corridor, budget)
   for end in 0..second.size {
     starts = List.filled_by(end + 1, start => start).filter(start => from <= start < sources.to)
@@ -59,7 +59,7 @@ test "a trail's pairs add up to its cost, which is the model's" (
   pick: u8,
 ) {
   (grid, corridor) = open_grid(first, second, tolerance)
-  span = Lane { from: Int(pick) % second.size, to: second.size }
+  span = Range { from: Int(pick) % second.size, to: second.size }
   trail = grid.trail(span, corridor, 12) else panic("no path has more pairs than that")
   var total = Cost { wide_pairs: 0, total_gap: 0 }, reached = span.from
   for row, lane in trail.lanes {
@@ -76,10 +76,10 @@ test "a trail's pairs add up to its cost, which is the model's" (
 test "a trail keeps to its corridor, even if that breaks the leash" {
   line = points([(0, 0), (5, 0), (10, 0)])
   grid = Grid { guide: line, track: line, limits: Limits { leash: 25, tolerance: 0, most_wide: 6 } }
-  corner = [Lane { from: 0, to: 1 }, Lane { from: 0, to: 1 }, Lane { from: 0, to: 3 }]
-  expect grid.trail(Lane { from: 0, to: 3 }, corner, 6)?.cost.wide_pairs == 2
+  corner = [Range { from: 0, to: 1 }, Range { from: 0, to: 1 }, Range { from: 0, to: 3 }]
+  expect grid.trail(Range { from: 0, to: 3 }, corner, 6)?.cost.wide_pairs == 2
 
   far = Grid { ..grid, limits: Limits { ..grid.limits, leash: 24 } }
-  expect far.trail(Lane { from: 0, to: 3 }, corner, 6) is none
-  expect far.trail(Lane { from: 0, to: 3 }, corner, 14)?.cost.wide_pairs == 14
+  expect far.trail(Range { from: 0, to: 3 }, corner, 6) is none
+  expect far.trail(Range { from: 0, to: 3 }, corner, 14)?.cost.wide_pairs == 14
 }

@@ -6,45 +6,44 @@
 // the table settles the rest.
 import ./frechet { distance, loose }
 import ./geometry { Point, Square, squared_gap }
+import ./range { Range }
 
-// The points `b[from..to]`.
-data Lane { from: Size, to: Size }
-
-// The first `i` points of `a` can only be walked within the limit to a point in the lane. Not all
-// of its points need be reachable.
-spec fn Lane.holds(self, a: [Point], b: [Point], slack: Size, i: Int, limit: Square) -> Bool {
-  0 <= i <= a.size and @to <= b.size and every j in 0..b.size + 1 {
-    loose(a, b, slack, i, j) > limit or (j <= @to and if i == 0 { @from == 0 } else { @from < j })
+// The first `i` points of `a` can only be walked within the limit to a point of `b` in the lane.
+// Not all of its points need be reachable.
+spec fn is_lane(lane: Range, a: [Point], b: [Point], slack: Size, i: Int, limit: Square) -> Bool {
+  0 <= i <= a.size and lane.to <= b.size and every j in 0..b.size + 1 {
+    loose(a, b, slack, i, j) > limit
+      or (j <= lane.to and if i == 0 { lane.from == 0 } else { lane.from < j })
   }
 }
 
 // Takes in the point `a[i]`.
-fn Lane.next(self, a: [Point], b: [Point], slack: Size, i: Size, limit: Square) -> Lane {
+fn next_lane(lane: Range, a: [Point], b: [Point], slack: Size, i: Size, limit: Square) -> Range {
   require i < a.size
-  proved require @holds(a, b, slack, i, limit)
-  claim result.holds(a, b, slack, i + 1, limit)
+  proved require is_lane(lane, a, b, slack, i, limit)
+  claim is_lane(result, a, b, slack, i + 1, limit)
 
   point = a[i]
-  var from = @from, to = min(@to + 1, b.size)
+  var from = lane.from, to = min(lane.to + 1, b.size)
   while from < to and squared_gap(point, b[from]) > limit { from += 1 }
   while from < to < b.size and squared_gap(point, b[to - 1]) <= limit { to += 1 }
   while from < to and squared_gap(point, b[to - 1]) > limit { to -= 1 }
-  Lane { from, to }
+  Range { from, to }
 }
 
 // A lane for each point of `a`, or none if they run out.
-fn lanes_of(a: [Point], b: [Point], slack: Size, limit: Square) -> List<Lane>? {
+fn lanes_of(a: [Point], b: [Point], slack: Size, limit: Square) -> List<Range>? {
   require slack <= b.size
   claim if result is some(lanes) {
-    lanes.size == a.size and every i, lane in lanes { lane.holds(a, b, slack, i + 1, limit) }
+    lanes.size == a.size and every i, lane in lanes { is_lane(lane, a, b, slack, i + 1, limit) }
   } else {
     every j in 0..b.size + 1 { loose(a, b, slack, a.size, j) > limit }
   }
 
-  var lanes = List<Lane>(), lane = Lane { from: 0, to: slack }
+  var lanes = List<Range>(), lane = Range { from: 0, to: slack }
   for i in 0..a.size {
-    lane = lane.next(a, b, slack, i, limit)
-    if lane.from >= lane.to {
+    lane = next_lane(lane, a, b, slack, i, limit)
+    if lane.is_empty() {
       proof frechet.never_recovers(a, b, slack, i + 1, limit)
       return none
     }
@@ -123,7 +122,7 @@ fn verdict(a: [Point], b: [Point], slack: Size, limit: Square) -> Bool? {
 }
 
 // Toward the middle of the lane first, since that's the likeliest to be reachable.
-fn steps_back(i: Size, j: Size, lane: Lane) -> [Cell; 3] {
+fn steps_back(i: Size, j: Size, lane: Range) -> [Cell; 3] {
   if 2 * j >= lane.from + lane.to {
     [(i, j - 1), (i - 1, j - 1), (i - 1, j)]
   } else {

@@ -5,9 +5,10 @@
 // of it (Maes, "On a cyclic string-to-string correction problem", 1990).
 import ./cost { Cost, rounding_margin }
 import ./geometry { Square, squared_gap }
-import ./grid { Grid, Lane }
+import ./grid { Grid }
 import ./matching { Alignment, Rules }
 import ./pairing { Limits }
+import ./range { Range }
 import ./route { Route }
 
 // The alignment's tidiest pairing has no more than `most_wide` wide pairs.
@@ -76,8 +77,8 @@ spec fn Course.offers(self, choice: Choice) -> Bool {
 }
 
 // The same lane in every row.
-fn Course.straight(self, from: Size, to: Size) -> List<Lane> {
-  List.filled(@grid.guide.size, Lane { from, to })
+fn Course.straight(self, from: Size, to: Size) -> List<Range> {
+  List.filled(@grid.guide.size, Range { from, to })
 }
 
 fn Course.choice(self, start: Size, path: Cost) -> Choice {
@@ -101,8 +102,8 @@ fn Course.floors(self) -> List<Choice> {
 
   (count, budget) = (@start_count(), @budget(@grid.limits.most_wide))
   var floors = List<Choice>()
-  for half in [Lane { from: 0, to: count / 2 }, Lane { from: count / 2, to: count }] {
-    if half.from == half.to { continue }
+  for half in [Range { from: 0, to: count / 2 }, Range { from: count / 2, to: count }] {
+    if half.is_empty() { continue }
     ends = @grid.costs_after(0, half, @straight(half.from, half.to + @size - 1), budget)
     for start in half.from..half.to {
       if ends.at(start + @size - 1) is some(cost) { floors.push(@choice(start, cost)) }
@@ -113,10 +114,10 @@ fn Course.floors(self) -> List<Choice> {
 }
 
 // The cheapest path from a start, however dear. A low budget is quicker, so it's raised by steps.
-fn Course.trail(self, start: Size, corridor: [Lane], most_wide: Int) -> grid.Trail {
+fn Course.trail(self, start: Size, corridor: [Range], most_wide: Int) -> grid.Trail {
   var budget = 2 * most_wide + 2
   loop {
-    found = @grid.trail(Lane { from: start, to: start + @size }, corridor, budget)
+    found = @grid.trail(Range { from: start, to: start + @size }, corridor, budget)
     if take found is some(trail) { return trail }
     budget *= 4
   }
@@ -155,7 +156,7 @@ fn Search.try_all(edit self, course: Course, floors: [Choice]) {
 }
 
 // Tries starts whose paths lie between the paths `left` and `right`.
-fn Search.try_between(edit self, course: Course, floors: [Choice], left: [Lane], right: [Lane]) {
+fn Search.try_between(edit self, course: Course, floors: [Choice], left: [Range], right: [Range]) {
   proved require every floor in floors { course.offers(floor) }
   claim identical(@best, old @best) or (@best is some(choice) and course.offers(choice))
 
@@ -167,7 +168,7 @@ fn Search.try_between(edit self, course: Course, floors: [Choice], left: [Lane],
   // Where the two meet, so do all the paths between them, so two sweeps price them all.
   (corridor, budget) = (between(left, right), course.budget(@most_wide))
   before = course.grid.costs_before(row, column, corridor, budget)
-  after = course.grid.costs_after(row, Lane { from: column, to: column + 1 }, corridor, budget)
+  after = course.grid.costs_after(row, Range.only(column), corridor, budget)
   for floor in hopeful {
     there = before.at(floor.start) else continue
     onward = after.at(floor.start + course.size - 1) else continue
@@ -181,8 +182,8 @@ fn Search.split_at(
   course: Course,
   floors: [Choice],
   at: Size,
-  left: [Lane],
-  right: [Lane],
+  left: [Range],
+  right: [Range],
 ) {
   proved require every floor in floors { course.offers(floor) }
   claim identical(@best, old @best) or (@best is some(choice) and course.offers(choice))
@@ -194,12 +195,12 @@ fn Search.split_at(
   @try_between(course, floors[at + 1..], trail.lanes, right)
 }
 
-fn between(left: [Lane], right: [Lane]) -> List<Lane> {
-  List.filled_by(left.size, row => Lane { from: left[row].from, to: right[row].to })
+fn between(left: [Range], right: [Range]) -> List<Range> {
+  List.filled_by(left.size, row => Range { from: left[row].from, to: right[row].to })
 }
 
 // The row and column of a cell that two paths share.
-fn meeting(left: [Lane], right: [Lane]) -> (Size, Size)? {
+fn meeting(left: [Range], right: [Range]) -> (Size, Size)? {
   for row, lane in left {
     column = max(lane.from, right[row].from)
     if column < min(lane.to, right[row].to) { return (row, column) }

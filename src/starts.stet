@@ -3,6 +3,7 @@
 import ./frechet
 import ./geometry { Point, Square, squared_gap }
 import ./leash_search
+import ./range { Range }
 
 pub data Start { index: Size, square: Square }
 
@@ -33,21 +34,19 @@ pub fn best(guide: [Point], track: [Point], size: Size, limit: Square) -> Start?
   // loop.
   count = track.size - size + 1
   half = (count + 1) / 2
-  blocks = [Block { from: 0, to: 1 }, Block { from: 1, to: half }, Block { from: half, to: count }]
+  blocks = [Range.only(0), Range { from: 1, to: half }, Range { from: half, to: count }]
   best_of(guide, track, size, blocks, limit)
 }
 
-// The starts `from..to`.
-data Block { from: Size, to: Size }
-
-spec fn is_floor(guide: [Point], track: [Point], size: Size, block: Block, floor: Int) -> Bool {
+// No start in the block is closer than `floor`.
+spec fn is_floor(guide: [Point], track: [Point], size: Size, block: Range, floor: Int) -> Bool {
   require block.to <= track.size - size + 1
 
   every start in block.from..block.to { distance_from(guide, track, size, start) >= floor }
 }
 
 // Searches the blocks in turn, each only for a start that beats the best so far.
-fn best_of(guide: [Point], track: [Point], size: Size, blocks: [Block], limit: Square) -> Start? {
+fn best_of(guide: [Point], track: [Point], size: Size, blocks: [Range], limit: Square) -> Start? {
   require guide.size > 0 and size > 0
   require every block in blocks { block.from <= block.to <= track.size - size + 1 }
   claim if result is some(found) { found.is_within(guide, track, size, limit) }
@@ -65,12 +64,12 @@ fn best_of(guide: [Point], track: [Point], size: Size, blocks: [Block], limit: S
   found
 }
 
-fn best_among(guide: [Point], track: [Point], size: Size, block: Block, limit: Square) -> Start? {
+fn best_among(guide: [Point], track: [Point], size: Size, block: Range, limit: Square) -> Start? {
   require guide.size > 0 and size > 0 and block.from <= block.to <= track.size - size + 1
   claim if result is some(found) { found.is_within(guide, track, size, limit) }
   claim is_floor(guide, track, size, block, result?.square else limit + 1)
 
-  Block { from, to } = trimmed(guide, track, size, block, limit)
+  Range { from, to } = trimmed(guide, track, size, block, limit)
   if from == to { return none }
   covered = track[from..to - 1 + size]
   if from + 1 == to {
@@ -78,13 +77,13 @@ fn best_among(guide: [Point], track: [Point], size: Size, block: Block, limit: S
   }
 
   if not leash_search.might_fit(guide, covered, size, limit) { return none }
-  middle = Block { from: from + (to - from) / 2, to: from + (to - from) / 2 + 1 }
-  blocks = [middle, Block { from, to: middle.from }, Block { from: middle.to, to }]
+  middle = Range.only(from + (to - from) / 2)
+  blocks = [middle, Range { from, to: middle.from }, Range { from: middle.to, to }]
   best_of(guide, track, size, blocks, limit)
 }
 
 // Drops the starts at each end of a block that are already too far from the guide's start.
-fn trimmed(guide: [Point], track: [Point], size: Size, block: Block, limit: Square) -> Block {
+fn trimmed(guide: [Point], track: [Point], size: Size, block: Range, limit: Square) -> Range {
   require guide.size > 0 and size > 0 and block.from <= block.to <= track.size - size + 1
   claim block.from <= result.from <= result.to <= block.to
   claim every start in block.from..block.to {
@@ -100,5 +99,5 @@ fn trimmed(guide: [Point], track: [Point], size: Size, block: Block, limit: Squa
   var from = block.from, to = block.to
   while from < to and squared_gap(guide[0], track[from]) > limit { from += 1 }
   while from < to and squared_gap(guide[0], track[to - 1]) > limit { to -= 1 }
-  Block { from, to }
+  Range { from, to }
 }
