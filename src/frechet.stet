@@ -1,5 +1,7 @@
 // The discrete Fréchet distance between two lists of points, each walked from first to last.
+import ./band { Band }
 import ./geometry { Point, Square, max_square, squared_gap }
+import ./range { Range }
 
 part proofs/frechet, proofs/symmetry
 
@@ -66,14 +68,12 @@ pub spec fn loose(a: [Point], b: [Point], slack: Size, i: Int, j: Int) -> Int {
   max(min(loose(a, b, slack, i - 1, j - 1), waited), squared_gap(a[i - 1], b[j - 1]))
 }
 
-// One row of the table of leashes. Every leash that's over the limit is stored as the limit plus
-// one, and all the others are in `from..to`. Similar routes keep that band narrow.
-type Row { leashes: List<i128>, from: Size, to: Size }
-
-spec fn is_row(row: Row, a: [Point], b: [Point], slack: Size, i: Int, limit: Int) -> Bool {
-  0 <= i <= a.size and row.leashes.size == b.size + 1 and every j in 0..b.size + 1 {
-    row.leashes[j] == min(loose(a, b, slack, i, j), limit + 1)
-      and (row.from <= j < row.to or loose(a, b, slack, i, j) > limit)
+// The band is row `i` of the table of leashes, in which each leash that's over the limit is stored
+// as the limit plus one.
+spec fn is_row(band: Band<i128>, a: [Point], b: [Point], slack: Size, i: Int, limit: Int) -> Bool {
+  0 <= i <= a.size and band.cells.size == b.size + 1 and every j in 0..b.size + 1 {
+    band.cells[j] == min(loose(a, b, slack, i, j), limit + 1)
+      and (band.reached.from <= j < band.reached.to or loose(a, b, slack, i, j) > limit)
   }
 }
 
@@ -82,28 +82,28 @@ fn last_row(a: [Point], b: [Point], slack: Size, limit: Square) -> List<i128> {
   claim result.size == b.size + 1
   claim every j in 0..b.size + 1 { result[j] == min(loose(a, b, slack, a.size, j), limit + 1) }
 
-  leashes = List.filled_by(b.size + 1, j => if j <= slack { i128(0) } else { i128(limit) + 1 })
-  var row = Row { leashes, from: 0, to: slack + 1 }
-  for i in 0..a.size { advance(edit row, a, b, slack, i, limit) }
+  cells = List.filled_by(b.size + 1, j => if j <= slack { i128(0) } else { i128(limit) + 1 })
+  var band = Band { cells, reached: Range { from: 0, to: slack + 1 } }
+  for i in 0..a.size { advance(edit band, a, b, slack, i, limit) }
 
-  row.leashes
+  band.cells
 }
 
 // Turns row `i` into row `i + 1`, visiting only the cells that the band can lead to.
-fn advance(edit row: Row, a: [Point], b: [Point], slack: Size, i: Size, limit: Square) {
-  require i < a.size and row.leashes.size == b.size + 1
-  proved require is_row(row, a, b, slack, i, limit)
-  claim is_row(row, a, b, slack, i + 1, limit)
+fn advance(edit band: Band<i128>, a: [Point], b: [Point], slack: Size, i: Size, limit: Square) {
+  require i < a.size and band.cells.size == b.size + 1
+  proved require is_row(band, a, b, slack, i, limit)
+  claim is_row(band, a, b, slack, i + 1, limit)
 
   too_long = i128(limit) + 1
-  var j = row.from, diagonal = too_long, left = too_long
+  var j = band.reached.from, diagonal = too_long, left = too_long
   var from: Size = b.size + 1, to: Size = 0
   proof stays_too_long(a, b, slack, i, 0, min(j, b.size + 1), limit)
-  while j <= b.size and (j <= row.to or left < too_long) {
+  while j <= b.size and (j <= band.reached.to or left < too_long) {
     // The cells from `j` on still hold the old row, and those before it hold the new one.
-    invariant every k in j..b.size + 1 { row.leashes[k] == min(loose(a, b, slack, i, k), too_long) }
+    invariant every k in j..b.size + 1 { band.cells[k] == min(loose(a, b, slack, i, k), too_long) }
     invariant every k in 0..min(j, b.size + 1) {
-      row.leashes[k] == min(loose(a, b, slack, i + 1, k), too_long)
+      band.cells[k] == min(loose(a, b, slack, i + 1, k), too_long)
         and (from <= k < to or loose(a, b, slack, i + 1, k) > limit)
     }
 
@@ -112,10 +112,10 @@ fn advance(edit row: Row, a: [Point], b: [Point], slack: Size, i: Size, limit: S
         and left == min(loose(a, b, slack, i + 1, j - 1), too_long)
     }
 
-    above = row.leashes[j]
+    above = band.cells[j]
     before = min(diagonal, min(above, left))
     left = if j == 0 { too_long } else { min(max(before, squared_gap(a[i], b[j - 1])), too_long) }
-    row.leashes[j] = left
+    band.cells[j] = left
     if left < too_long { (from, to) = (min(from, j), j + 1) }
     diagonal = above
     j += 1
@@ -123,5 +123,5 @@ fn advance(edit row: Row, a: [Point], b: [Point], slack: Size, i: Size, limit: S
 
   // Nothing past the place where the loop stopped can be reached.
   proof stays_too_long(a, b, slack, i, min(j, b.size + 1), b.size + 1, limit)
-  (row.from, row.to) = (from, to)
+  band.reached = Range { from, to }
 }

@@ -6,7 +6,7 @@
 // lanes ever goes back.
 import ./cost { Cost, cheapest_of, grid_margin }
 import ./geometry { Point, squared_gap }
-import ./pairing { Limits, Row }
+import ./pairing { Limits, Moves }
 import ./range { Range }
 import ./ticks
 
@@ -37,7 +37,7 @@ fn Grid.sweep(
   sources: Range,
   corridor: [Range],
   budget: Int,
-  keep: fn(Row),
+  keep: fn(Moves),
 ) -> Costs {
   (free, base) = (Cost { wide_pairs: 0, total_gap: 0 }, sources.from)
   var costs: List<Cost?> = List.filled(corridor[corridor.size - 1].to - base, none)
@@ -51,7 +51,7 @@ fn Grid.sweep(
     var diagonal: Cost? = if column > above.from { costs[column - 1 - base] } else { none }
     if row == first_row { diagonal = free }
 
-    var moves = Row { from: column, moves: [] }
+    var moves = Moves { from: column, list: [] }
     reached = Range { from: column, to: column }
     while column < lane.to and (column <= above.to or left is not none) {
       (move, before) = cheapest_of(diagonal, costs[column - base], left, grid_margin)
@@ -59,7 +59,7 @@ fn Grid.sweep(
       left = before.map(cost => cost.plus(@price(row, column)))
       if left is some(cost) and cost.wide_pairs > budget { left = none }
       costs[column - base] = left
-      moves.moves.push(move)
+      moves.list.push(move)
       if left is not none {
         reached.to = column + 1
       } else if column == reached.from {
@@ -106,7 +106,7 @@ pub data Trail { lanes: List<Range>, cost: Cost }
 
 // The cheapest path that takes in just the columns of `span`, if there's one within the budget.
 pub fn Grid.trail(self, span: Range, corridor: [Range], budget: Int) -> Trail? {
-  var rows = List<Row>()
+  var rows = List<Moves>()
   narrowed = corridor.map(lane => Range { ..lane, to: min(lane.to, span.to) })
   cost =
     try @sweep(0, Range.only(span.from), narrowed, budget, row => rows.push(row)).at(span.to - 1)
@@ -114,9 +114,9 @@ pub fn Grid.trail(self, span: Range, corridor: [Range], budget: Int) -> Trail? {
   var lanes = List<Range>(), to = span.to
   for row in reverse rows {
     var from = to - 1
-    while row.moves[from - row.from] is :second { from -= 1 }
+    while row.at(from) is :second { from -= 1 }
     lanes.push(Range { from, to })
-    to = if row.moves[from - row.from] is :both { from } else { from + 1 }
+    to = if row.at(from) is :both { from } else { from + 1 }
   }
 
   Trail { lanes: lanes.reversed(), cost }

@@ -1,7 +1,9 @@
 // Pairings: where the two walkers stand at each moment.
+import ./band { Band }
 import ./cost { Cost, Move, cheapest_of, pairing_margin }
 import ./frechet
 import ./geometry { Point, Square, squared_gap }
+import ./range { Range }
 import ./ticks
 
 part proofs/pairing, proofs/tidiest
@@ -108,8 +110,7 @@ pub fn tidiest(a: [Point], b: [Point], limits: Limits) -> Pairing? {
 
     pairs.push(at)
     if at.first == 0 and at.second == 0 { break }
-    row = rows[at.first]
-    at = match row.moves[at.second - row.from] {
+    at = match rows[at.first].at(at.second) {
       :both => Pair { first: at.first - 1, second: at.second - 1 }
       :first => Pair { first: at.first - 1, second: at.second }
       :second => Pair { first: at.first, second: at.second - 1 }
@@ -121,74 +122,82 @@ pub fn tidiest(a: [Point], b: [Point], limits: Limits) -> Pairing? {
 
 // The last move of the cheapest way to pair one point of `a` with `b[from]`, `b[from + 1]` and so
 // on. Only the band that the limits allow is kept.
-pub data Row { from: Size, moves: List<Move> }
+pub data Moves { from: Size, list: List<Move> }
 
-// The costs of pairing some points of `a` with `b` up to each of its points. Outside `from..to`,
-// they're all none.
-data Band { costs: List<Cost?>, from: Size, to: Size }
+pub fn Moves.at(self, column: Int) -> Move { @list[column - @from] }
 
-fn cheapest_moves(a: [Point], b: [Point], limits: Limits) -> (List<Row>, Cost)? {
+fn cheapest_moves(a: [Point], b: [Point], limits: Limits) -> (List<Moves>, Cost)? {
   require a.size > 0 and b.size > 0
   claim result?.1.wide_pairs == fewest(a, b, limits, a.size, b.size)
   claim if result is some((rows, _)) {
     rows.size == a.size and every i, row in rows { row.leads_back(a, b, limits, i) }
   }
 
-  var rows = List<Row>(), band = Band { costs: List.filled(b.size, none), from: 0, to: 0 }
-  for i in 0..a.size {
-    // The band is for the rows so far, and each of those has the moves that lead back from it.
-    invariant band.is_for(a, b, limits, i)
-      and every at, row in rows { row.leads_back(a, b, limits, at) }
-
-    rows.push(band.advance(a, b, limits, i))
+  var rows = List<Moves>()
+  var band: Band<Cost?> = Band {
+    cells: List.filled(b.size, none),
+    reached: Range { from: 0, to: 0 },
   }
 
-  (rows, try band.costs[b.size - 1])
+  for i in 0..a.size {
+    // The band is for the rows so far, and each of those has the moves that lead back from it.
+    invariant is_row(band, a, b, limits, i)
+      and every at, row in rows { row.leads_back(a, b, limits, at) }
+
+    rows.push(advance(edit band, a, b, limits, i))
+  }
+
+  (rows, try band.cells[b.size - 1])
 }
 
 // Takes in the point `a[i]`, and returns the moves that get to it.
-fn Band.advance(edit self, a: [Point], b: [Point], limits: Limits, i: Size) -> Row {
-  require i < a.size and @costs.size == b.size
-  proved require @is_for(a, b, limits, i)
-  claim @is_for(a, b, limits, i + 1) and result.leads_back(a, b, limits, i)
+fn advance(edit band: Band<Cost?>, a: [Point], b: [Point], limits: Limits, i: Size) -> Moves {
+  require i < a.size and band.cells.size == b.size
+  proved require is_row(band, a, b, limits, i)
+  claim is_row(band, a, b, limits, i + 1) and result.leads_back(a, b, limits, i)
 
-  var row = Row { from: @from, moves: [] }, j = @from, left: Cost? = none
+  var moves = Moves { from: band.reached.from, list: [] }, j = band.reached.from, left: Cost? = none
   var diagonal: Cost? = if i == 0 { Cost { wide_pairs: 0, total_gap: 0 } } else { none }
-  (point, above_to) = (a[i], @to)
+  (point, above_to) = (a[i], band.reached.to)
   proof stays_out(a, b, limits, i, 0, j)
   while j < b.size and (j <= above_to or left is not none) {
-    invariant @costs.size == b.size
-      and row.from == old @from
-      and row.from <= @from <= j <= b.size
-      and row.from + row.moves.size == j
-    invariant every k in j..b.size { @costs[k]?.wide_pairs == fewest(a, b, limits, i, k + 1) }
+    invariant band.cells.size == b.size
+      and moves.from == old band.reached.from
+      and moves.from <= band.reached.from <= j <= b.size
+      and moves.from + moves.list.size == j
+    invariant every k in j..b.size { band.cells[k]?.wide_pairs == fewest(a, b, limits, i, k + 1) }
 
     // The costs before `j` are already the new row's.
     invariant every k in 0..j {
-      @costs[k]?.wide_pairs == fewest(a, b, limits, i + 1, k + 1)
-        and (@from <= k < @to or @costs[k] is none)
+      band.cells[k]?.wide_pairs == fewest(a, b, limits, i + 1, k + 1)
+        and (band.reached.from <= k < band.reached.to or band.cells[k] is none)
     }
 
-    invariant every k in 0..j { row.leads_back_from(a, b, limits, i, k) }
+    invariant every k in 0..j { moves.leads_back_from(a, b, limits, i, k) }
     invariant diagonal?.wide_pairs == fewest(a, b, limits, i, j)
     invariant left?.wide_pairs == fewest(a, b, limits, i + 1, j)
 
-    (move, before) = cheapest_of(diagonal, @costs[j], left, pairing_margin)
-    diagonal = @costs[j]
+    (move, before) = cheapest_of(diagonal, band.cells[j], left, pairing_margin)
+    diagonal = band.cells[j]
     left = if before is some(cost) {
       with_gap(cost, squared_gap(point, b[j]), limits)
     } else {
       none
     }
 
-    @costs[j] = left
-    row.moves.push(move)
-    if left is not none { @to = j + 1 } else if j == @from { @from += 1 }
+    band.cells[j] = left
+    moves.list.push(move)
+    if left is not none {
+      band.reached.to = j + 1
+    } else if j == band.reached.from {
+      band.reached.from += 1
+    }
+
     j += 1
   }
 
   proof stays_out(a, b, limits, i, j, b.size)
-  row
+  moves
 }
 
 // The cost with one more pair, or none if that breaks a limit.

@@ -30,28 +30,35 @@ spec fn with_pair(before: Int?, gap: Int, limits: Limits) -> Int? {
   if gap <= limits.leash and count <= limits.most_wide { count } else { none }
 }
 
-// The band has the costs for the first `i` points of `a`.
-spec fn Band.is_for(self, a: [Point], b: [Point], limits: Limits, i: Int) -> Bool {
+// The band has the costs of pairing the first `i` points of `a` with `b` up to each of its points.
+spec fn is_row(band: Band<Cost?>, a: [Point], b: [Point], limits: Limits, i: Int) -> Bool {
   0 <= i <= a.size
-    and @costs.size == b.size
-    and @from <= b.size
-    and (i > 0 or @from == 0)
+    and band.cells.size == b.size
+    and band.reached.from <= b.size
+    and (i > 0 or band.reached.from == 0)
     and every j in 0..b.size {
-      @costs[j]?.wide_pairs == fewest(a, b, limits, i, j + 1)
-        and (@from <= j < @to or fewest(a, b, limits, i, j + 1) is none)
+      band.cells[j]?.wide_pairs == fewest(a, b, limits, i, j + 1)
+        and (band.reached.from <= j < band.reached.to or fewest(a, b, limits, i, j + 1) is none)
     }
 }
 
-spec fn Row.leads_back(self, a: [Point], b: [Point], limits: Limits, i: Int) -> Bool {
+spec fn Moves.leads_back(self, a: [Point], b: [Point], limits: Limits, i: Int) -> Bool {
   0 <= i < a.size and every j in 0..b.size { @leads_back_from(a, b, limits, i, j) }
 }
 
 // If `a[i]` and `b[j]` can be paired, the row has the move that gets there with the fewest.
-spec fn Row.leads_back_from(self, a: [Point], b: [Point], limits: Limits, i: Int, j: Int) -> Bool {
+spec fn Moves.leads_back_from(
+  self,
+  a: [Point],
+  b: [Point],
+  limits: Limits,
+  i: Int,
+  j: Int,
+) -> Bool {
   require 0 <= i < a.size and 0 <= j < b.size
 
   count = fewest(a, b, limits, i + 1, j + 1) else return true
-  move = @moves.get(j - @from) else return false
+  move = @list.get(j - @from) else return false
   before = match move {
     :both => fewest(a, b, limits, i, j)
     :first => fewest(a, b, limits, i, j + 1)
