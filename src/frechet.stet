@@ -1,4 +1,7 @@
 // The discrete Fréchet distance between two lists of points, each walked from first to last.
+//
+// This defines it, and works it out by a table of leashes. The program asks `leash_search`, which
+// is usually far quicker, and falls back on the table only when its own search gives up.
 import ./band { Band }
 import ./geometry { Point, Square, max_square, squared_gap }
 import ./range { Range }
@@ -27,8 +30,9 @@ pub spec fn leash(a: [Point], b: [Point], i: Int, j: Int) -> Int {
 // The square of the discrete Fréchet distance.
 pub spec fn distance(a: [Point], b: [Point]) -> Int { leash(a, b, a.size, b.size) }
 
-// Returns the square of the distance, or none if that's over `limit`.
-pub fn distance_within(a: [Point], b: [Point], limit: Square) -> Square? {
+// The fallback for `leash_search.distance_within`. It gives the same answers, but takes time for
+// every pair that the limit lets the walkers reach.
+pub fn distance_by_table(a: [Point], b: [Point], limit: Square) -> Square? {
   claim (result is none) == (distance(a, b) > limit)
   claim if result is some(square) { square == distance(a, b) }
 
@@ -36,9 +40,9 @@ pub fn distance_within(a: [Point], b: [Point], limit: Square) -> Square? {
   if square <= limit { square } else { none }
 }
 
-// In one pass, finds a square that the distance from `a` to any `size` points in a row of `b` is at
-// least. Returns none only if all of those are over `limit`.
-pub fn bound_within(a: [Point], b: [Point], size: Size, limit: Square) -> Square? {
+// The fallback for `leash_search.might_fit`. In one pass, it finds a square that the distance from
+// `a` to any `size` points in a row of `b` is at least, or none only if all are over `limit`.
+pub fn bound_by_table(a: [Point], b: [Point], size: Size, limit: Square) -> Square? {
   require size <= b.size
   claim every start in 0..b.size - size + 1 {
     distance(a, b[start..start + size]) >= (result else limit + 1)

@@ -142,14 +142,14 @@ pub fn might_fit(a: [Point], b: [Point], size: Size, limit: Square) -> Bool {
     frechet.slack_only_helps(a, b, size, start, a.size, size)
   }
 
-  verdict(a, b, b.size - size, limit) else (frechet.bound_within(a, b, size, limit) is not none)
+  verdict(a, b, b.size - size, limit) else (frechet.bound_by_table(a, b, size, limit) is not none)
 }
 
 pub fn fits(a: [Point], b: [Point], limit: Square) -> Bool {
   require a.size > 0 and b.size > 0
   claim result == (distance(a, b) <= limit)
 
-  verdict(a, b, 0, limit) else (frechet.distance_within(a, b, limit) is not none)
+  verdict(a, b, 0, limit) else (frechet.distance_by_table(a, b, limit) is not none)
 }
 
 // Returns the square of the distance, or none if that's over `limit`.
@@ -174,6 +174,6 @@ pub fn distance_within(a: [Point], b: [Point], limit: Square) -> Square? {
     tried = low + min(low, (high - low) / 2)
   }
 
-  if floor < high and frechet.distance_within(a, b, high - 1) is some(square) { return square }
+  if floor < high and frechet.distance_by_table(a, b, high - 1) is some(square) { return square }
   if high <= limit { high } else { none }
 }

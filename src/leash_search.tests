@@ -3,7 +3,7 @@ import ./model { LongSketch, drawn, points }
 
 test "matches the table of leashes, right up to the limit" (first: LongSketch, second: LongSketch) {
   (a, b) = (drawn(first), drawn(second))
-  expected = frechet.distance_within(a, b, max_square) else panic("any leash fits that")
+  expected = frechet.distance_by_table(a, b, max_square) else panic("any leash fits that")
   expect distance_within(a, b, each(expected, expected + 1, max_square)) == expected
   expect fits(a, b, expected)
   if expected > 0 {
@@ -18,7 +18,7 @@ test "rules out as many ranges of starts as the table does" (
 ) {
   (a, b, limit) = (drawn(first), drawn(second), picks.0 % 80)
   size = 1 + Int(picks.1) % b.size
-  expect might_fit(a, b, size, limit) == (frechet.bound_within(a, b, size, limit) is not none)
+  expect might_fit(a, b, size, limit) == (frechet.bound_by_table(a, b, size, limit) is not none)
 }
 
 // The edges pass on each side of the two waits, which can't be reached on a leash under 200.

@@ -8,7 +8,7 @@ test "finds what trying every start would" (
   (guide, once) = (drawn(first), drawn(second))
   (track, size, limit) = (once + once, once.size + 1, drawn_limit % 80)
   squares = List.filled_by(once.size, start => {
-    frechet.distance_within(guide, track[start..start + size], limit)
+    frechet.distance_by_table(guide, track[start..start + size], limit)
   })
 
   expect best(guide, track, size, limit)?.square == squares.filter_map(square => square).min()
