@@ -10,6 +10,7 @@ import ./matching { Alignment, Rules }
 import ./pairing { Limits }
 import ./range { Range }
 import ./route { Route }
+import ./starts { Walks }
 
 // The alignment's tidiest pairing has no more than `most_wide` wide pairs.
 pub data Lineup { alignment: Alignment, most_wide: Int }
@@ -65,7 +66,7 @@ fn Course.new(
   claim result.is_reversed == is_reversed
   claim result.start_count() == rules.starts_to_try(first, second)
 
-  (guide, track, size) = rules.guide_and_track(first, second, is_reversed)
+  Walks { guide, track, size } = rules.walks(first, second, is_reversed)
   are_loops = first.is_loop() and second.is_loop()
   Course { grid: Grid { guide, track, limits }, size, is_reversed, are_loops }
 }

@@ -5,7 +5,7 @@ import ./frechet
 import ./geometry { Point, Square, max_square }
 import ./leash_search
 import ./route { Route, Way }
-import ./starts
+import ./starts { Walks }
 
 part proofs/matching
 
@@ -46,19 +46,15 @@ pub fn Rules.starts_to_try(self, first: Route, second: Route) -> Size {
   @start_count(if @start_count(second) > 1 { second } else { first })
 }
 
-// The walk of the route whose start stays put, and a track of the other. Each of the other's walks
-// is as many of the track's points in a row as the last value says.
-pub inline fn Rules.guide_and_track(
-  self,
-  first: Route,
-  second: Route,
-  is_reversed: Bool,
-) -> (List<Point>, List<Point>, Size) {
+// The walks from every start, in one direction. The route whose start stays put is the guide.
+pub inline fn Rules.walks(self, first: Route, second: Route, is_reversed: Bool) -> Walks {
   count = @starts_to_try(first, second)
   if @start_count(second) > 1 {
-    (first.walk(Way {}), second.track(is_reversed, count), second.points.size)
+    track = second.track(is_reversed, count)
+    Walks { guide: first.walk(Way {}), track, size: second.points.size }
   } else {
-    (second.walk(Way { is_reversed }), first.track(false, count), first.points.size)
+    track = first.track(false, count)
+    Walks { guide: second.walk(Way { is_reversed }), track, size: first.points.size }
   }
 }
 
@@ -201,16 +197,19 @@ pub fn in_direction(
       and found.alignment.second.is_reversed == is_reversed
   }
 
-  count = rules.starts_to_try(first, second)
-  (guide, track, size) = rules.guide_and_track(first, second, is_reversed)
-  prove every start in 0..count {
-    starts.distance_from(guide, track, size, start)
-      == from_start(first, second, rules, is_reversed, start)
+  walks = rules.walks(first, second, is_reversed)
+  prove every start in 0..rules.starts_to_try(first, second) {
+    walks.distance_from(start) == from_start(first, second, rules, is_reversed, start)
   } by {
-    frechet.is_symmetric(guide, track[start..start + size], guide.size, size)
+    frechet.is_symmetric(
+      walks.guide,
+      walks.track[start..start + walks.size],
+      walks.guide.size,
+      walks.size,
+    )
   }
 
-  found = try starts.best(guide, track, size, limit)
+  found = try starts.best(walks, limit)
   Match { square: found.square, alignment: rules.alignment(second, is_reversed, found.index) }
 }
 

@@ -5,93 +5,97 @@ import ./geometry { Point, Square, squared_gap }
 import ./leash_search
 import ./range { Range }
 
+// One route's walk, and the other's from each of its starts. Each of those is `size` points in a
+// row of `track`.
+pub data Walks { guide: List<Point>, track: List<Point>, size: Size }
+  where guide.size > 0 and 0 < size <= track.size
+
+fn Walks.start_count(self) -> Size { @track.size - @size + 1 }
+
+// The distance between the guide and the walk from `start`.
+pub spec fn Walks.distance_from(self, start: Int) -> Int {
+  require 0 <= start <= @track.size - @size
+
+  frechet.distance(@guide, @track[start..start + @size])
+}
+
+// No start in the block is closer than `floor`.
+spec fn Walks.has_floor(self, block: Range, floor: Int) -> Bool {
+  require block.to <= @track.size - @size + 1
+
+  every start in block.from..block.to { @distance_from(start) >= floor }
+}
+
 pub data Start { index: Size, square: Square }
 
-// The distance between `guide` and the `size` points of `track` from `start` on.
-pub spec fn distance_from(guide: [Point], track: [Point], size: Int, start: Int) -> Int {
-  require 0 <= start and 0 <= size <= track.size - start
-
-  frechet.distance(guide, track[start..start + size])
-}
-
-spec fn Start.is_within(self, guide: [Point], track: [Point], size: Size, limit: Square) -> Bool {
-  @index <= track.size - size
+spec fn Start.is_within(self, walks: Walks, limit: Square) -> Bool {
+  @index <= walks.track.size - walks.size
     and @square <= limit
-    and @square == distance_from(guide, track, size, @index)
+    and @square == walks.distance_from(@index)
 }
 
-// Finds the `size` points in a row of `track` that are closest to `guide`, if any are within
-// `limit`.
-pub fn best(guide: [Point], track: [Point], size: Size, limit: Square) -> Start? {
-  require guide.size > 0 and 0 < size <= track.size
-  claim if result is some(found) { found.is_within(guide, track, size, limit) }
-  claim every start in 0..track.size - size + 1 {
-    distance_from(guide, track, size, start) >= (result?.square else limit + 1)
+// Finds the start whose walk is closest to the guide, if any is within `limit`.
+pub fn best(walks: Walks, limit: Square) -> Start? {
+  claim if result is some(found) { found.is_within(walks, limit) }
+  claim every start in 0..walks.track.size - walks.size + 1 {
+    walks.distance_from(start) >= (result?.square else limit + 1)
   }
 
   // Loops from one depot usually match best from the first start, which then rules out the rest.
   // The two halves are apart since a bound on all the starts at once could skip nearly the whole
   // loop.
-  count = track.size - size + 1
+  count = walks.start_count()
   half = (count + 1) / 2
   blocks = [Range.only(0), Range { from: 1, to: half }, Range { from: half, to: count }]
-  best_of(guide, track, size, blocks, limit)
-}
-
-// No start in the block is closer than `floor`.
-spec fn is_floor(guide: [Point], track: [Point], size: Size, block: Range, floor: Int) -> Bool {
-  require block.to <= track.size - size + 1
-
-  every start in block.from..block.to { distance_from(guide, track, size, start) >= floor }
+  best_of(walks, blocks, limit)
 }
 
 // Searches the blocks in turn, each only for a start that beats the best so far.
-fn best_of(guide: [Point], track: [Point], size: Size, blocks: [Range], limit: Square) -> Start? {
-  require guide.size > 0 and size > 0
-  require every block in blocks { block.from <= block.to <= track.size - size + 1 }
-  claim if result is some(found) { found.is_within(guide, track, size, limit) }
-  claim every block in blocks {
-    is_floor(guide, track, size, block, result?.square else limit + 1)
-  }
+fn best_of(walks: Walks, blocks: [Range], limit: Square) -> Start? {
+  require every block in blocks { block.from <= block.to <= walks.start_count() }
+  claim if result is some(found) { found.is_within(walks, limit) }
+  claim every block in blocks { walks.has_floor(block, result?.square else limit + 1) }
 
   var found: Start? = none
   for block in blocks {
     to_beat = found?.square else limit + 1
     if to_beat == 0 { break }
-    found = best_among(guide, track, size, block, to_beat - 1) else found
+    found = best_among(walks, block, to_beat - 1) else found
   }
 
   found
 }
 
-fn best_among(guide: [Point], track: [Point], size: Size, block: Range, limit: Square) -> Start? {
-  require guide.size > 0 and size > 0 and block.from <= block.to <= track.size - size + 1
-  claim if result is some(found) { found.is_within(guide, track, size, limit) }
-  claim is_floor(guide, track, size, block, result?.square else limit + 1)
+fn best_among(walks: Walks, block: Range, limit: Square) -> Start? {
+  require block.from <= block.to <= walks.start_count()
+  claim if result is some(found) { found.is_within(walks, limit) }
+  claim walks.has_floor(block, result?.square else limit + 1)
 
-  Range { from, to } = trimmed(guide, track, size, block, limit)
+  Range { from, to } = trimmed(walks, block, limit)
   if from == to { return none }
-  covered = track[from..to - 1 + size]
+  covered = walks.track[from..to - 1 + walks.size]
   if from + 1 == to {
-    return Start { index: from, square: try leash_search.distance_within(guide, covered, limit) }
+    square = try leash_search.distance_within(walks.guide, covered, limit)
+    return Start { index: from, square }
   }
 
-  if not leash_search.might_fit(guide, covered, size, limit) { return none }
+  if not leash_search.might_fit(walks.guide, covered, walks.size, limit) { return none }
   middle = Range.only(from + (to - from) / 2)
   blocks = [middle, Range { from, to: middle.from }, Range { from: middle.to, to }]
-  best_of(guide, track, size, blocks, limit)
+  best_of(walks, blocks, limit)
 }
 
 // Drops the starts at each end of a block that are already too far from the guide's start.
-fn trimmed(guide: [Point], track: [Point], size: Size, block: Range, limit: Square) -> Range {
-  require guide.size > 0 and size > 0 and block.from <= block.to <= track.size - size + 1
+fn trimmed(walks: Walks, block: Range, limit: Square) -> Range {
+  require block.from <= block.to <= walks.start_count()
   claim block.from <= result.from <= result.to <= block.to
   claim every start in block.from..block.to {
-    result.from <= start < result.to or distance_from(guide, track, size, start) > limit
+    result.from <= start < result.to or walks.distance_from(start) > limit
   }
 
+  Walks { guide, track, size } = walks
   prove every start in block.from..block.to {
-    distance_from(guide, track, size, start) >= squared_gap(guide[0], track[start])
+    walks.distance_from(start) >= squared_gap(guide[0], track[start])
   } by {
     frechet.covers_the_ends(guide, track[start..start + size])
   }

@@ -11,5 +11,6 @@ test "finds what trying every start would" (
     frechet.distance_by_table(guide, track[start..start + size], limit)
   })
 
-  expect best(guide, track, size, limit)?.square == squares.filter_map(square => square).min()
+  walks = Walks { guide, track, size }
+  expect best(walks, limit)?.square == squares.filter_map(square => square).min()
 }
