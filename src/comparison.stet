@@ -2,80 +2,9 @@
 import ./geometry { Square, max_square, squared_gap }
 import ./lineup { Lineup }
 import ./matching { Alignment, Match, Rules }
-import ./pairing { Limits, Pair }
+import ./paired { Paired }
+import ./pairing { Limits }
 import ./route { Route, Way }
-
-part proofs/comparison
-
-// A pairing of two routes. Its pairs count steps of the two walks that `alignment` gives.
-pub data Paired { alignment: Alignment, pairs: List<Pair> }
-
-fn Paired.gap(self, pair: Pair, first: Route, second: Route) -> Square {
-  proved require @alignment.is_in_range(first, second)
-  require pair.first < first.points.size and pair.second < second.points.size
-  claim result == squared_gap(
-    first.walked(@alignment.first)[pair.first],
-    second.walked(@alignment.second)[pair.second],
-  )
-
-  squared_gap(
-    first.point_at(@alignment.first, pair.first),
-    second.point_at(@alignment.second, pair.second),
-  )
-}
-
-pub spec fn Paired.fits(self, first: Route, second: Route, leash: Int) -> Bool {
-  @alignment.is_in_range(first, second)
-    and pairing.is_pairing(@pairs, first.points.size, second.points.size)
-    and pairing.fits(
-      @pairs,
-      first.walked(@alignment.first),
-      second.walked(@alignment.second),
-      leash,
-    )
-}
-
-fn Paired.wide_count(self, first: Route, second: Route, tolerance: Square) -> Int {
-  proved require @fits(first, second, max_square)
-  claim result == pairing.wide_count(
-    @pairs,
-    first.walked(@alignment.first),
-    second.walked(@alignment.second),
-    tolerance,
-  )
-
-  (a, b) = (first.walk(@alignment.first), second.walk(@alignment.second))
-  @pairs.count(pair => squared_gap(a[pair.first], b[pair.second]) > tolerance)
-}
-
-// Two loops end on the pair that they began with. If that's part of a departure, and the walk could
-// have begun outside it, then one departure is cut in two.
-pub spec fn Paired.cuts_a_departure(self, first: Route, second: Route, tolerance: Square) -> Bool {
-  require @fits(first, second, max_square)
-
-  first.is_loop()
-    and second.is_loop()
-    and @gap(@pairs[0], first, second) > tolerance
-    and any pair in @pairs { @gap(pair, first, second) <= tolerance }
-}
-
-// The same pairing of two loops, begun just before any departure that it began in.
-fn Paired.uncut(take self, first: Route, second: Route, rules: Rules, tolerance: Square) -> Paired {
-  proved require @fits(first, second, max_square) and @alignment.suits(first, second, rules)
-  claim result.fits(first, second, max_square) and result.alignment.suits(first, second, rules)
-  claim if rules.may_move_start { not result.cuts_a_departure(first, second, tolerance) }
-
-  if not (rules.may_move_start and first.is_loop() and second.is_loop()) { return self }
-  at = @pairs.find_last_where(pair => @gap(pair, first, second) <= tolerance) else return self
-  (ways, start) = (@alignment, @pairs[at])
-  Paired {
-    alignment: Alignment {
-      first: first.further(ways.first, start.first),
-      second: second.further(ways.second, start.second),
-    },
-    pairs: pairing.turned(@pairs, first.points.size, second.points.size, at),
-  }
-}
 
 pub data Comparison {
   // The distance, with the direction and start that are reported. Its points are paired only if
@@ -123,7 +52,7 @@ pub fn compare(
 
   tolerance = within else found.square
   off_leash: Paired? = if found.square > tolerance {
-    parted(first, second, rules, found, tolerance)
+    departure_pairing(first, second, rules, found, tolerance)
   } else {
     none
   }
@@ -134,22 +63,28 @@ pub fn compare(
 }
 
 // The tidiest pairing in the reported direction and start.
-pub fn Comparison.paired(self, first: Route, second: Route) -> Paired {
+pub fn Comparison.printed_pairing(self, first: Route, second: Route) -> Paired {
   proved require @on_leash.fits(first, second)
   claim result.alignment == @on_leash.alignment and result.fits(first, second, @on_leash.square)
 
-  paired_as(@on_leash, first, second, @tolerance)
+  Paired.of_match(@on_leash, first, second, @tolerance)
 }
 
 // The pairing that the departures are read from.
-fn parted(first: Route, second: Route, rules: Rules, found: Match, tolerance: Square) -> Paired {
+fn departure_pairing(
+  first: Route,
+  second: Route,
+  rules: Rules,
+  found: Match,
+  tolerance: Square,
+) -> Paired {
   proved require found.is_reached(first, second, rules)
   claim result.fits(first, second, max_square) and result.alignment.suits(first, second, rules)
   claim if rules.may_move_start { not result.cuts_a_departure(first, second, tolerance) }
 
   loose = Limits { leash: max_square, tolerance }
   chosen = tidiest(first, second, rules, found, rules.may_reverse, loose)
-  paired = paired_in(chosen.alignment, first, second, Limits {
+  paired = Paired.under_limits(chosen.alignment, first, second, Limits {
     ..loose,
     most_wide: chosen.most_wide,
   }) else panic("the search for the tidiest pairing miscounted its wide pairs")
@@ -261,32 +196,10 @@ fn tidiest(
     // slow to work out, and far more than enough.
     most_wide = 4 * most_wide + 3
     if most_wide > few and enough is none {
-      paired = paired_as(known, first, second, limits.tolerance)
+      paired = Paired.of_match(known, first, second, limits.tolerance)
       enough = paired.wide_count(first, second, limits.tolerance)
     }
 
     if enough is some(count) and count < 16 * most_wide { most_wide = count }
   }
-}
-
-fn paired_as(known: Match, first: Route, second: Route, tolerance: Square) -> Paired {
-  proved require known.fits(first, second)
-  claim result.alignment == known.alignment and result.fits(first, second, known.square)
-
-  tight = Limits { leash: known.square, tolerance }
-  proof keeps_a_long_enough_leash(known.alignment, first, second, tight)
-  paired = paired_in(known.alignment, first, second, tight)
-  prove paired is not none  // So this can't stop the program.
-  paired else never
-}
-
-fn paired_in(alignment: Alignment, first: Route, second: Route, limits: Limits) -> Paired? {
-  proved require alignment.is_in_range(first, second)
-  claim (result is not none) == can_keep(alignment, first, second, limits)
-  claim if result is some(paired) {
-    paired.alignment == alignment and paired.fits(first, second, limits.leash)
-  }
-
-  found = try pairing.tidiest(first.walk(alignment.first), second.walk(alignment.second), limits)
-  Paired { alignment, pairs: found.pairs }
 }

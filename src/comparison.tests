@@ -4,7 +4,7 @@ import ./route { Way }
 
 fn compared(first: [(Int, Int)], second: [(Int, Int)], tolerance: Square) -> Paired {
   (a, b) = (Route("a", model.points(first)), Route("b", model.points(second)))
-  compare(a, b, Rules {}, matching.measure(a, b, Rules {}), tolerance).paired(a, b)
+  compare(a, b, Rules {}, matching.measure(a, b, Rules {}), tolerance).printed_pairing(a, b)
 }
 
 test "a far-off point doesn't hide which way round a loop was driven" {
@@ -70,7 +70,7 @@ test "the pairs follow a walk that the rules allow, and their widest gap is the 
 ) {
   (first, second) = (a.route(), b.route())
   comparison = compare(first, second, rules, matching.measure(first, second, rules), tolerance % 32)
-  found = comparison.paired(first, second)
+  found = comparison.printed_pairing(first, second)
   for paired in [found, comparison.off_leash else found] {
     expect model.drives(first, rules).has(first.walk(paired.alignment.first))
     expect model.drives(second, rules).has(second.walk(paired.alignment.second))
@@ -97,7 +97,7 @@ test "no direction or start would have fewer pairs depart" (
   (first, second, tolerance) = (a.route(), b.route(), drawn_tolerance % 32)
   comparison = compare(first, second, rules, matching.measure(first, second, rules), tolerance)
   expect wide_pairs(
-    comparison.off_leash else comparison.paired(first, second),
+    comparison.off_leash else comparison.printed_pairing(first, second),
     first,
     second,
     tolerance,
@@ -112,7 +112,7 @@ test "the printed pairing is the tidiest in its direction, from the first points
 ) {
   (first, second, tolerance) = (a.route(), b.route(), drawn_tolerance % 32)
   printed = compare(first, second, rules, matching.measure(first, second, rules), tolerance)
-    .paired(first, second)
+    .printed_pairing(first, second)
   walked = Route("walked", second.walk(printed.alignment.second))
   leash = model.distance(first, second, rules)
   driven = if printed.alignment.second.is_reversed {
@@ -171,8 +171,8 @@ test "routes are paired alike wherever they lie, and at any scale" (
   (one, other) = (moved(first, scale, x, y), moved(second, scale, x, y))
   wider = i128(scale) * scale * tolerance
   large = compare(one, other, rules, matching.measure(one, other, rules), wider)
-  expect (large.paired(one, other), large.off_leash)
-    == (small.paired(first, second), small.off_leash)
+  expect (large.printed_pairing(one, other), large.off_leash)
+    == (small.printed_pairing(first, second), small.off_leash)
 }
 
 type Offset = Int where -max_coordinate / 2 <= it <= max_coordinate / 2
@@ -245,7 +245,7 @@ test "gaps of any size, side by side, all count toward the total" (
 ) {
   (first, second) = (thrown(a, throws[2..each(2, 3)]), thrown(b, throws[..each(1, 2)]))
   found = matching.measure(first, second, rules)
-  printed = compare(first, second, rules, found, none).paired(first, second)
+  printed = compare(first, second, rules, found, none).printed_pairing(first, second)
   expect is_tidiest(printed, first, second, rules, Limits {
     leash: found.square,
     tolerance: found.square,

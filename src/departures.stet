@@ -1,8 +1,8 @@
 // Finds the stretches of a pairing in which the walkers are too far apart.
-import ./comparison { Paired }
 import ./geometry { Square, max_square }
 import ./links { Link }
 import ./matching { Rules }
+import ./paired { Paired }
 import ./pairing
 import ./range { Range }
 import ./route { Route }

@@ -1,7 +1,7 @@
 // A pairing as it's printed: by where its points are in the file, and not by steps of the walks.
-import ./comparison { Paired }
 import ./geometry { Square, max_square, squared_gap }
 import ./matching { Rules }
+import ./paired { Paired }
 import ./pairing
 import ./route { Route }
 

@@ -1,12 +1,13 @@
 // Words the results for the terminal.
 import unicode
-import ./comparison { Comparison, Paired }
+import ./comparison { Comparison }
 import ./departures
 import ./geometry { Point, Square, max_square }
 import ./length { Length }
 import ./links
 import ./listing { Listing }
 import ./matching { Match, Rules }
+import ./paired { Paired }
 import ./route { Route }
 import ./span { Span }
 import ./spikes { Spike }
@@ -22,7 +23,7 @@ pub fn on_two(first: Route, second: Route, rules: Rules, within: Length?) -> Tex
     text += indented(departure_lines(first, second, compared, limit))
   }
 
-  "{text}\n{pair_table(first, second, compared.paired(first, second))}"
+  "{text}\n{pair_table(first, second, compared.printed_pairing(first, second))}"
 }
 
 pub data Settings { rules: Rules, within: Length, shows_pairs: Bool }
@@ -73,7 +74,7 @@ fn entry(first: Route, second: Route, found: Match, settings: Settings) -> Text 
   compared = comparison.compare(first, second, settings.rules, found, limit)
   var details = departure_lines(first, second, compared, limit)
   if settings.shows_pairs {
-    details += pair_table(first, second, compared.paired(first, second))
+    details += pair_table(first, second, compared.printed_pairing(first, second))
   }
 
   "{summary(first, second, compared)}\n{indented(details)}"

@@ -150,7 +150,7 @@ fn worded(steps: [Int], walk: [Int], is_reversed: Bool) -> Text {
 fn described(first: Route, second: Route, found: Match, settings: Settings) -> List<Text> {
   limit = settings.within.limit()
   compared = comparison.compare(first, second, settings.rules, found, limit)
-  printed = compared.paired(first, second)
+  printed = compared.printed_pairing(first, second)
   (ways, table) = (printed.alignment, rows_of(printed, first, second))
   var headline = measured(first, second, settings.rules)
   if ways.second.is_reversed { headline += ", reversed" }

@@ -1,5 +1,5 @@
-// Why a comparison always has its pairings.
-part of comparison
+// Why a match always has a pairing.
+part of paired
 
 // Some pairing in this alignment keeps the limits.
 spec fn can_keep(alignment: Alignment, first: Route, second: Route, limits: Limits) -> Bool {
