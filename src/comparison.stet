@@ -1,6 +1,6 @@
 // Pairs up the points of two routes whose distance is known.
 import ./geometry { Square, max_square, squared_gap }
-import ./lineup { Lineup }
+import ./lineup
 import ./matching { Alignment, Match, Rules }
 import ./paired { Paired }
 import ./pairing { Limits }
@@ -83,7 +83,7 @@ fn departure_pairing(
   claim if rules.may_move_start { not result.cuts_a_departure(first, second, tolerance) }
 
   loose = Limits { leash: max_square, tolerance }
-  chosen = tidiest(first, second, rules, found, rules.may_reverse, loose)
+  chosen = lineup.tidiest(first, second, rules, found, rules.directions(), loose)
   paired = Paired.under_limits(chosen.alignment, first, second, Limits {
     ..loose,
     most_wide: chosen.most_wide,
@@ -148,7 +148,8 @@ fn lined_up(
   }
 
   tight = Limits { leash: known.square, tolerance: within else known.square }
-  best = tidiest(first, second, rules, known, may_turn, tight).alignment
+  directions = if may_turn { rules.directions() } else { [known.alignment.second.is_reversed] }
+  best = lineup.tidiest(first, second, rules, known, directions, tight).alignment
   unmoved = Alignment.unmoved(best.second.is_reversed)
   if prefers_unmoved and unmoved.fits(first, second, known.square) { return unmoved }
   if not best.fits(first, second, known.square) { panic("the tidiest pairing breaks the leash") }
@@ -159,47 +160,4 @@ fn lined_up(
 fn set_off_together(first: Route, second: Route, within: Square?) -> Bool {
   limit = within else return false
   first.is_loop() and second.is_loop() and squared_gap(first.points[0], second.points[0]) <= limit
-}
-
-// The start with the tidiest pairing that's within the limits, in the direction of `known` or, if
-// it may turn, in either. The search takes time for each wide pair that it allows, so it allows
-// more by steps.
-fn tidiest(
-  first: Route,
-  second: Route,
-  rules: Rules,
-  known: Match,
-  may_turn: Bool,
-  limits: Limits,
-) -> Lineup {
-  proved require known.fits(first, second) and known.alignment.suits(first, second, rules)
-  proved require rules.may_reverse or not may_turn
-  claim result.alignment.suits(first, second, rules)
-
-  directions: List<Bool> = if may_turn {
-    [false, true]
-  } else {
-    [known.alignment.second.is_reversed]
-  }
-
-  // Up to here, a step costs little beside pairing every point with every other.
-  few = (first.points.size + second.points.size) / 256
-  var most_wide = 0, enough: Int? = none
-  loop {
-    found = lineup.best(first, second, rules, directions, Limits { ..limits, most_wide })
-    if found is some(chosen) { return chosen }
-    if most_wide == enough {
-      panic("the search for the tidiest pairing gave up, though a pairing fits the leash")
-    }
-
-    // The pairing of `known` shows how many are enough. It's put off because a far fix makes it
-    // slow to work out, and far more than enough.
-    most_wide = 4 * most_wide + 3
-    if most_wide > few and enough is none {
-      paired = Paired.of_match(known, first, second, limits.tolerance)
-      enough = paired.wide_count(first, second, limits.tolerance)
-    }
-
-    if enough is some(count) and count < 16 * most_wide { most_wide = count }
-  }
 }

@@ -6,7 +6,8 @@
 import ./cost { Cost, rounding_margin }
 import ./geometry { Square, squared_gap }
 import ./grid { Grid }
-import ./matching { Alignment, Rules }
+import ./matching { Alignment, Match, Rules }
+import ./paired { Paired }
 import ./pairing { Limits }
 import ./range { Range }
 import ./route { Route }
@@ -15,16 +16,55 @@ import ./starts { Walks }
 // The alignment's tidiest pairing has no more than `most_wide` wide pairs.
 pub data Lineup { alignment: Alignment, most_wide: Int }
 
-// The alignment whose pairing has the fewest wide pairs and then the least total gap, if any keeps
-// the limits. Two loops end on the pair that they began with, which counts once, so that it doesn't
-// matter where they begin.
-pub fn best(
+// Each try allows about this many times as many wide pairs as the one before.
+const growth = 4
+
+// Of the alignments in these directions, the one whose pairing within the limits has the fewest
+// wide pairs and then the least total gap. Two loops end on the pair that they began with, which
+// counts once, so that it doesn't matter where they begin.
+//
+// `known` is one that keeps the limits. A try takes time for each wide pair that it allows, so this
+// begins with none, and allows more until it finds one.
+pub fn tidiest(
   first: Route,
   second: Route,
   rules: Rules,
+  known: Match,
   directions: [Bool],
   limits: Limits,
-) -> Lineup? {
+) -> Lineup {
+  proved require known.fits(first, second) and known.alignment.suits(first, second, rules)
+  proved require rules.may_reverse or not directions.has(true)
+  proved require directions.has(known.alignment.second.is_reversed)
+  claim result.alignment.suits(first, second, rules)
+
+  // Up to here, a try costs little beside pairing every point with every other.
+  few = (first.points.size + second.points.size) / 256
+  var most_wide = 0, enough: Int? = none
+  loop {
+    found = best(first, second, rules, directions, Limits { ..limits, most_wide })
+    if found is some(lineup) { return lineup }
+    if most_wide == enough {
+      panic("the search for the tidiest pairing gave up, though a pairing fits the leash")
+    }
+
+    most_wide = growth * (most_wide + 1) - 1
+
+    // The pairing of `known` shows how many are enough. It's put off because a far fix makes it
+    // slow to work out, and far more than enough.
+    if most_wide > few and enough is none {
+      paired = Paired.of_match(known, first, second, limits.tolerance)
+      enough = paired.wide_count(first, second, limits.tolerance)
+    }
+
+    // The last tries are the slow ones, and might all fail. So once the count that's sure to be
+    // enough is under two steps away, it's tried in their place.
+    if enough is some(count) and count < growth * growth * most_wide { most_wide = count }
+  }
+}
+
+// One try of `tidiest`, which finds none if no alignment keeps the limits.
+fn best(first: Route, second: Route, rules: Rules, directions: [Bool], limits: Limits) -> Lineup? {
   proved require rules.may_reverse or not directions.has(true)
   claim if result is some(found) { found.alignment.suits(first, second, rules) }
 

@@ -15,6 +15,11 @@ pub fn Rules.start_count(self, route: Route) -> Size {
   if @may_move_start { route.start_count() } else { 1 }
 }
 
+// A direction is given by whether it's reversed.
+pub fn Rules.directions(self) -> List<Bool> {
+  if @may_reverse { [false, true] } else { [false] }
+}
+
 // What the rules mean. This calls none of the code, so that a slip there can't change it too.
 pub spec fn Rules.allows(self, route: Route, way: Way) -> Bool {
   last = route.points.size - 1
