@@ -37,6 +37,7 @@ pub fn tidiest(
   proved require rules.may_reverse or not directions.has(true)
   proved require directions.has(known.alignment.second.is_reversed)
   claim result.alignment.suits(first, second, rules)
+  claim directions.has(result.alignment.second.is_reversed)
 
   // Up to here, a try costs little beside pairing every point with every other.
   few = (first.points.size + second.points.size) / 256
@@ -66,7 +67,10 @@ pub fn tidiest(
 // One try of `tidiest`, which finds none if no alignment keeps the limits.
 fn best(first: Route, second: Route, rules: Rules, directions: [Bool], limits: Limits) -> Lineup? {
   proved require rules.may_reverse or not directions.has(true)
-  claim if result is some(found) { found.alignment.suits(first, second, rules) }
+  claim if result is some(found) {
+    found.alignment.suits(first, second, rules)
+      and directions.has(found.alignment.second.is_reversed)
+  }
 
   most_pairs = first.points.size + second.points.size
   bounded = Limits { ..limits, most_wide: min(limits.most_wide, most_pairs) }
