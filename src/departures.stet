@@ -25,7 +25,7 @@ pub spec fn Departure.describes(self, all: [Link], first: Route, second: Route) 
     and every at in from..to { all[at].square <= @widest.square }
 }
 
-pub fn of(paired: Paired, first: Route, second: Route, limit: Square) -> List<Departure> {
+pub fn of(paired: Paired, first: Route, second: Route, tolerance: Square) -> List<Departure> {
   proved require paired.fits(first, second, max_square)
   spec linked = links.of(paired, first, second)
   claim every departure in result { departure.describes(linked, first, second) }
@@ -33,12 +33,12 @@ pub fn of(paired: Paired, first: Route, second: Route, limit: Square) -> List<De
   // The stretches are the longest runs of links that are too wide, in order.
   claim every at in 1..result.size { result[at - 1].stretch.to < result[at].stretch.from }
   claim every at, link in linked {
-    (link.square > limit)
+    (link.square > tolerance)
       == any departure in result { departure.stretch.from <= at < departure.stretch.to }
   }
 
   all = links.of(paired, first, second)
-  stretches = find(all.map(link => link.square), limit)
+  stretches = find(all.map(link => link.square), tolerance)
   found = stretches.map(stretch => describe(stretch, paired, all, first, second))
 
   // This step shortens the search for the proof.
@@ -52,13 +52,13 @@ pub proof fn are_never_missing(
   first: Route,
   second: Route,
   rules: Rules,
-  limit: Square,
+  tolerance: Square,
 ) {
   require paired.fits(first, second, max_square) and paired.alignment.suits(first, second, rules)
-  require matching.distance(first, second, rules) > limit
-  claim of(paired, first, second, limit).size > 0
+  require matching.distance(first, second, rules) > tolerance
+  claim of(paired, first, second, tolerance).size > 0
 
-  links.some_link_is_wide(paired, first, second, rules, limit)
+  links.some_link_is_wide(paired, first, second, rules, tolerance)
 }
 
 fn describe(stretch: Range, paired: Paired, all: [Link], first: Route, second: Route) -> Departure {
@@ -78,18 +78,18 @@ fn describe(stretch: Range, paired: Paired, all: [Link], first: Route, second: R
   }
 }
 
-// Each longest run of gaps that are over the limit, in order.
-fn find(gaps: [Square], limit: Square) -> List<Range> {
+// Each longest run of gaps that are over the tolerance, in order.
+fn find(gaps: [Square], tolerance: Square) -> List<Range> {
   claim every stretch in result { stretch.from < stretch.to <= gaps.size }
   claim every at in 1..result.size { result[at - 1].to < result[at].from }
-  claim every at, gap in gaps { (gap > limit) == is_covered(result, at) }
+  claim every at, gap in gaps { (gap > tolerance) == is_covered(result, at) }
 
   var stretches = List<Range>(), at = 0
   while at < gaps.size {
     invariant at >= gaps.size or every stretch in stretches { stretch.to < at }
-    invariant every k in 0..min(at, gaps.size) { (gaps[k] > limit) == is_covered(stretches, k) }
+    invariant every k in 0..min(at, gaps.size) { (gaps[k] > tolerance) == is_covered(stretches, k) }
 
-    to = at + (gaps[at..].find_where(gap => gap <= limit) else gaps.size - at)
+    to = at + (gaps[at..].find_where(gap => gap <= tolerance) else gaps.size - at)
     if to > at { stretches.push(Range { from: at, to }) }
     at = to + 1
   }

@@ -30,15 +30,15 @@ pub spec fn is_in_file_order(indexes: [Size], count: Int) -> Bool {
 // Each route has one of these, so it's in exactly one group.
 pub type Role = representative | member(Neighbor)
 
-pub fn group(routes: [Route], rules: Rules, limit: Square) -> List<Role> {
+pub fn group(routes: [Route], rules: Rules, tolerance: Square) -> List<Role> {
   claim result.size == routes.size
 
-  // Every member is within the limit of its representative, which is the nearest one.
+  // Every member is within the tolerance of its representative, which is the nearest one.
   claim every index, role in result {
     if role is :member(of) {
       of.is_measured(routes, routes[index], rules)
         and result[of.index] is :representative
-        and distance(routes[of.index], routes[index], rules) <= limit
+        and distance(routes[of.index], routes[index], rules) <= tolerance
         and every other in 0..routes.size {
           result[other] is :member(_) or of.beats(other, routes, routes[index], rules)
         }
@@ -49,7 +49,7 @@ pub fn group(routes: [Route], rules: Rules, limit: Square) -> List<Role> {
   claim every later in 0..routes.size {
     every earlier in 0..later {
       if result[earlier] is :representative and result[later] is :representative {
-        distance(routes[earlier], routes[later], rules) > limit
+        distance(routes[earlier], routes[later], rules) > tolerance
       }
     }
   }
@@ -58,11 +58,11 @@ pub fn group(routes: [Route], rules: Rules, limit: Square) -> List<Role> {
   claim every index, role in result {
     role is :representative or any earlier in 0..index {
       result[earlier] is :representative
-        and distance(routes[earlier], routes[index], rules) <= limit
+        and distance(routes[earlier], routes[index], rules) <= tolerance
     }
   }
 
-  chosen = representatives(routes, rules, limit)
+  chosen = representatives(routes, rules, tolerance)
   var roles = List<Role>()
   for index, route in routes {
     invariant roles.size == index
@@ -71,7 +71,7 @@ pub fn group(routes: [Route], rules: Rules, limit: Square) -> List<Role> {
       if role is :member(of) {
         chosen.has(of.index)
           and of.is_measured(routes, routes[at], rules)
-          and of.found.square <= limit
+          and of.found.square <= tolerance
           and every other in chosen { of.beats(other, routes, routes[at], rules) }
       }
     }
@@ -79,7 +79,7 @@ pub fn group(routes: [Route], rules: Rules, limit: Square) -> List<Role> {
     if chosen.has(index) {
       roles.push(:representative)
     } else {
-      of = nearest(routes, chosen, route, rules, limit)
+      of = nearest(routes, chosen, route, rules, tolerance)
 
       // It was passed over for being near one, so this can't stop the program.
       prove of is not none
@@ -90,18 +90,18 @@ pub fn group(routes: [Route], rules: Rules, limit: Square) -> List<Role> {
   roles
 }
 
-// Takes each route in turn that isn't within the limit of one that was taken before.
-fn representatives(routes: [Route], rules: Rules, limit: Square) -> List<Size> {
+// Takes each route in turn that isn't within the tolerance of one that was taken before.
+fn representatives(routes: [Route], rules: Rules, tolerance: Square) -> List<Size> {
   claim is_in_file_order(result, routes.size)
   claim every later in result {
     every earlier in result {
-      earlier >= later or distance(routes[earlier], routes[later], rules) > limit
+      earlier >= later or distance(routes[earlier], routes[later], rules) > tolerance
     }
   }
 
   claim every index, route in routes {
     result.has(index) or any earlier in result {
-      earlier < index and distance(routes[earlier], route, rules) <= limit
+      earlier < index and distance(routes[earlier], route, rules) <= tolerance
     }
   }
 
@@ -109,7 +109,7 @@ fn representatives(routes: [Route], rules: Rules, limit: Square) -> List<Size> {
   for index, route in routes {
     invariant every earlier in chosen { earlier < index }
 
-    if nearest(routes, chosen, route, rules, limit) is none { chosen.push(index) }
+    if nearest(routes, chosen, route, rules, tolerance) is none { chosen.push(index) }
   }
 
   chosen

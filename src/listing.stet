@@ -17,11 +17,11 @@ spec fn times_in_groups(groups: [Group], index: Size) -> Int {
     + groups.sum(group => group.members.count(member => member.index == index))
 }
 
-// The group has members, and each has its true distance, which is within the limit.
-pub spec fn Group.is_within(self, routes: [Route], rules: Rules, limit: Square) -> Bool {
+// The group has members, and each has its true distance, which is within the tolerance.
+pub spec fn Group.is_within(self, routes: [Route], rules: Rules, tolerance: Square) -> Bool {
   @representative < routes.size and @members.size > 0 and every member in @members {
     member.index < routes.size
-      and member.found.square <= limit
+      and member.found.square <= tolerance
       and Neighbor { index: @representative, found: member.found }.is_measured(
         routes,
         routes[member.index],
@@ -58,31 +58,31 @@ pub spec fn Outlier.has_nearest(self, groups: [Group], routes: [Route], rules: R
     }
 }
 
-pub fn of(routes: [Route], rules: Rules, limit: Square) -> Listing {
+pub fn of(routes: [Route], rules: Rules, tolerance: Square) -> Listing {
   // Every route is listed exactly once.
   claim every index in 0..routes.size {
     times_in_groups(result.groups, index) + result.outliers.count(outlier => outlier.index == index)
       == 1
   }
 
-  claim every group in result.groups { group.is_within(routes, rules, limit) }
+  claim every group in result.groups { group.is_within(routes, rules, tolerance) }
   claim every outlier in result.outliers { outlier.has_nearest(result.groups, routes, rules) }
 
-  // No route is called an outlier of a trip that it's within the limit of.
+  // No route is called an outlier of a trip that it's within the tolerance of.
   claim every outlier in result.outliers {
-    if outlier.nearest is some(nearest) { nearest.found.square > limit }
+    if outlier.nearest is some(nearest) { nearest.found.square > tolerance }
   }
 
   // These are the groups that `grouping` chose, so its claims hold of them too.
-  spec chosen = grouping.group(routes, rules, limit)
+  spec chosen = grouping.group(routes, rules, tolerance)
   claim every group in result.groups { group.agrees_with(chosen) }
   claim every outlier in result.outliers { chosen.get(outlier.index) is some(:representative) }
 
-  (groups, alone) = groups_and_rest(grouping.group(routes, rules, limit))
+  (groups, alone) = groups_and_rest(grouping.group(routes, rules, tolerance))
   prove every index in alone {
     every other in 0..routes.size {
       if may_be_shown_against(groups, index, other) {
-        matching.distance(routes[other], routes[index], rules) > limit
+        matching.distance(routes[other], routes[index], rules) > tolerance
       }
     }
   } by {

@@ -83,7 +83,7 @@ fn run(options: Options) -> Text {
   rules = Rules { may_reverse: not options.same_direction, may_move_start: not options.same_start }
   match options.command {
     :group(file, group) => {
-      settings = report.Settings { rules, within: group.within, shows_pairs: group.pairs }
+      settings = report.Settings { rules, tolerance: group.within, shows_pairs: group.pairs }
       var routes = read_routes(file, options.close)
       moved = prepare(edit routes, options)
       report.on_groups(routes, settings) + report.on_spikes(moved)

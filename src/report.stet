@@ -12,28 +12,28 @@ import ./route { Route }
 import ./span { Span }
 import ./spikes { Spike }
 
-pub fn on_two(first: Route, second: Route, rules: Rules, within: Length?) -> Text {
+pub fn on_two(first: Route, second: Route, rules: Rules, tolerance: Length?) -> Text {
   found = matching.measure(first, second, rules)
-  compared = comparison.compare(first, second, rules, found, within?.limit())
+  compared = comparison.compare(first, second, rules, found, tolerance?.limit())
   var text = "{summary(first, second, compared)}\n"
-  if within is some(length) {
-    limit = length.limit()
-    verdict = if found.square <= limit { "The same trip" } else { "Not the same trip" }
+  if tolerance is some(length) {
+    verdict = if found.square <= compared.tolerance { "The same trip" } else { "Not the same trip" }
     text += "{verdict} within {length}.\n"
-    text += indented(departure_lines(first, second, compared, limit))
+    text += indented(departure_lines(first, second, compared))
   }
 
   "{text}\n{pair_table(first, second, compared.printed_pairing(first, second))}"
 }
 
-pub data Settings { rules: Rules, within: Length, shows_pairs: Bool }
+// `tolerance` is the distance that --within chose. Other modules hold it as a square.
+pub data Settings { rules: Rules, tolerance: Length, shows_pairs: Bool }
 
 pub fn on_groups(routes: [Route], settings: Settings) -> Text {
-  Listing { groups, outliers } = listing.of(routes, settings.rules, settings.within.limit())
+  Listing { groups, outliers } = listing.of(routes, settings.rules, settings.tolerance.limit())
   trips = groups.size.with_noun("group", "groups")
   alone = outliers.size.with_noun("outlier", "outliers")
   all = routes.size.with_noun("route", "routes")
-  var text = "{all} within {settings.within}: {trips}, {alone}\n"
+  var text = "{all} within {settings.tolerance}: {trips}, {alone}\n"
   for at, group in groups {
     representative = routes[group.representative]
     text += "\nGroup {at + 1}: {group.members.size + 1} routes around {representative.name}\n"
@@ -70,9 +70,8 @@ pub fn on_spikes(moved: [Spike]) -> Text {
 fn entry(first: Route, second: Route, found: Match, settings: Settings) -> Text {
   proved require found.is_reached(first, second, settings.rules)
 
-  limit = settings.within.limit()
-  compared = comparison.compare(first, second, settings.rules, found, limit)
-  var details = departure_lines(first, second, compared, limit)
+  compared = comparison.compare(first, second, settings.rules, found, settings.tolerance.limit())
+  var details = departure_lines(first, second, compared)
   if settings.shows_pairs {
     details += pair_table(first, second, compared.printed_pairing(first, second))
   }
@@ -98,12 +97,12 @@ fn summary(first: Route, second: Route, compared: Comparison) -> Text {
   text
 }
 
-fn departure_lines(first: Route, second: Route, compared: Comparison, limit: Square) -> Text {
+fn departure_lines(first: Route, second: Route, compared: Comparison) -> Text {
   proved require if compared.off_leash is some(paired) { paired.fits(first, second, max_square) }
 
   paired = compared.off_leash else return ""
   var text = ""
-  for departure in departures.of(paired, first, second, limit) {
+  for departure in departures.of(paired, first, second, compared.tolerance) {
     (own, beside) = (named(second, departure.own), named(first, departure.beside))
     text += "departs at {own}, beside {beside} of {first.name}\n"
 

@@ -12,9 +12,9 @@ test "each route is listed once, and is under a representative only if it's with
 ) {
   routes = List.filled_by(trips.size, index => trips[index].route("{index}"))
   distance = Int(drawn_distance % 6)
-  within = whole(distance)
+  tolerance = whole(distance)
   var listed = List<Int>(), representative: Int? = none
-  for line in on_groups(routes, Settings { rules, within, shows_pairs: false }).lines() {
+  for line in on_groups(routes, Settings { rules, tolerance, shows_pairs: false }).lines() {
     if line.starts_with("Group") {
       representative = line.words().last()?.to_int()
       listed.push(representative else panic("a group is named for a route"))
@@ -102,7 +102,7 @@ test "the groups, the outliers and what each is measured against are the model's
   }
 
   // The tests below read what's left out here: how each route was lined up, and where it departs.
-  text = on_groups(routes, Settings { rules, within: whole(distance), shows_pairs: false })
+  text = on_groups(routes, Settings { rules, tolerance: whole(distance), shows_pairs: false })
   lines = text.lines()
   expect lines[1..].filter(line => not line.starts_with("    ")).map(line => "{line.cut(',').0}")
     == expected
@@ -148,8 +148,8 @@ fn worded(steps: [Int], walk: [Int], is_reversed: Bool) -> Text {
 
 // What should be said of the pairings that `compare` picks, a line at a time and with no padding.
 fn described(first: Route, second: Route, found: Match, settings: Settings) -> List<Text> {
-  limit = settings.within.limit()
-  compared = comparison.compare(first, second, settings.rules, found, limit)
+  tolerance = settings.tolerance.limit()
+  compared = comparison.compare(first, second, settings.rules, found, tolerance)
   printed = compared.printed_pairing(first, second)
   (ways, table) = (printed.alignment, rows_of(printed, first, second))
   var headline = measured(first, second, settings.rules)
@@ -162,9 +162,9 @@ fn described(first: Route, second: Route, found: Match, settings: Settings) -> L
   var lines: List<Text> = [headline]
   paired = compared.off_leash else printed
   (a, b) = (numbers(first, paired.alignment.first), numbers(second, paired.alignment.second))
-  for run in rows_of(paired, first, second).chunks_by(row => row.square > limit) {
+  for run in rows_of(paired, first, second).chunks_by(row => row.square > tolerance) {
     widest = run.max_by(row => row.square) else panic("a run has a row")
-    if widest.square <= limit { continue }
+    if widest.square <= tolerance { continue }
     own = worded(run.map(row => Int(row.pair.second)), b, paired.alignment.second.is_reversed)
     beside = worded(run.map(row => Int(row.pair.first)), a, false)
     ends = "from {place(second, widest.second)} to {place(first, widest.first)}"
@@ -189,7 +189,7 @@ test "compare words its verdict, departures and pairs rightly" (
   drawn_distance: u8,
 ) {
   (first, second, distance) = (a.route("a"), b.route("b"), Int(drawn_distance % 6))
-  settings = Settings { rules, within: whole(distance), shows_pairs: true }
+  settings = Settings { rules, tolerance: whole(distance), shows_pairs: true }
   var expected = described(first, second, matching.measure(first, second, rules), settings)
   is_same = model.distance(first, second, rules) <= distance * distance
   expected.insert(1, "{if is_same { "The" } else { "Not the" }} same trip within {distance}.")
@@ -203,8 +203,8 @@ test "group words each route's departures and pairs rightly" (
   drawn_distance: u8,
 ) {
   routes = List.filled_by(trips.size, index => trips[index].route("r{index}"))
-  settings = Settings { rules, within: whole(drawn_distance % 6), shows_pairs: true }
-  listed = listing.of(routes, rules, settings.within.limit())
+  settings = Settings { rules, tolerance: whole(drawn_distance % 6), shows_pairs: true }
+  listed = listing.of(routes, rules, settings.tolerance.limit())
   var expected = List<Text>()
   for group in listed.groups {
     for member in group.members {
@@ -343,7 +343,7 @@ test "loops that set off together name no start, unless that would need a longer
   (routes, distance) = ([a.route("a"), b.route("b")], Int(drawn_distance % 9))
   if model.gap(routes[0].points[0], routes[1].points[0]) > distance * distance { return }
 
-  settings = Settings { rules, within: whole(distance), shows_pairs: each(false, true) }
+  settings = Settings { rules, tolerance: whole(distance), shows_pairs: each(false, true) }
   text = on_groups(routes, settings) + on_two(routes[0], routes[1], rules, whole(distance))
   for line in text.lines().filter(line => line.contains("squared")) {
     driven = if line.contains("reversed") { routes[1].points.reversed() } else { routes[1].points }
