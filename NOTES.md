@@ -38,16 +38,11 @@ None.
 
 ### Groups and outliers
 - A route at exactly the chosen distance is within it. That goes for its two ends and `--close` too.
-- A group's representative is the first route in the file that isn't within the distance of an
-  earlier representative. So a planner can put the planned routes first. This doesn't always give
-  the fewest groups.
-- A route joins the nearest representative, even one that comes later in the file. A tie goes to the
-  earlier one.
-- An outlier is a route that's alone in its group, so a detour that was driven twice makes a group
-  of its own. An outlier may be near another group's member, since only the representatives are
-  measured against.
-- An outlier is shown against the nearest representative that has members. If no trip is repeated,
-  it's shown against the nearest other route. A tie goes to the earlier one.
+- Taking the representatives in the file's order doesn't always give the fewest groups.
+- A route joins the nearest representative even if that comes later in the file. A tie goes to the
+  earlier one, and so does a tie for what an outlier is shown against.
+- An outlier may be near another group's member, since only the representatives are measured
+  against.
 - Groups, members and outliers are listed in the file's order.
 
 ### Direction, start and pairing
