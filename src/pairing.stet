@@ -165,6 +165,8 @@ fn advance(edit band: Band<Cost?>, a: [Point], b: [Point], limits: Limits, i: Si
       and moves.from == old band.reached.from
       and moves.from <= band.reached.from <= j <= b.size
       and moves.from + moves.list.size == j
+
+    // The costs from `j` on are still the old row's.
     invariant every k in j..b.size { band.cells[k]?.wide_pairs == fewest(a, b, limits, i, k + 1) }
 
     // The costs before `j` are already the new row's.
